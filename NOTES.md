@@ -1,0 +1,21 @@
+# Notes
+
+## Open questions
+- **What if an offset is already out of range,** as it is during a rubber-band overscroll or after
+  the content has shrunk? "Every offset stays within its range" and "a visible target moves nothing"
+  can't both hold then. The range wins: the offset is pulled to the nearer end, and the work starts
+  from there.
+- **Does a snap point "hide" the target if it's an outer area that then can't show it?** We take it
+  that it does. So an area counts as covered any part of itself that the areas around it could
+  never scroll into view, such as the foot of a panel under the keyboard of a page that can't scroll.
+- **What does a snap point have to show of a target that can't be shown whole?** We ask for as much
+  as the area could show without snapping, though it may be a different part.
+
+## Rules that must always hold
+1. No area is ever scrolled past either end of its range.
+2. In nearest mode, if I can already see all of the target, nothing moves.
+3. Asking a second time moves nothing.
+4. If some way of scrolling would show me the whole target, I get to see the whole target. No snap
+   point, toolbar or keyboard hides it.
+5. What's reported as visible is just what I can see.
+6. An area that's scrolled lands on a snap point, unless each of them would hide some of the target.
