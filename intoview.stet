@@ -39,6 +39,33 @@ pub data Area {
 // How much of a target can be seen. A part is in the same coordinates as the target.
 pub type Visibility = hidden | partial(Rect) | whole
 
+// Where the target should end up along one axis. :nearest moves as little as it can. :start and
+// :end follow each area's own direction.
+pub type Alignment = track.Alignment
+
+// The new offsets, in the order of the areas, and what can be seen once they've been applied.
+pub data Outcome { offsets: List<Point>, visibility: Visibility }
+
+// Works out where each area should scroll to, to show as much of the target as it can.
+pub fn scroll_into_view(
+  areas: [Area],
+  target: Rect,
+  horizontal: Alignment = :nearest,
+  vertical: Alignment = :nearest,
+) -> Outcome {
+  xs = chain.scroll(areas.map(x_track), x_span(target), horizontal)
+  ys = chain.scroll(areas.map(y_track), y_span(target), vertical)
+  offsets = List.filled_by(areas.size, i => Point { x: xs[i], y: ys[i] })
+  Outcome { offsets, visibility: visibility(with_offsets(areas, offsets), target) }
+}
+
+// Returns the areas as they are after scrolling to the given offsets.
+pub fn with_offsets(areas: [Area], offsets: [Point]) -> List<Area> {
+  require offsets.size == areas.size
+
+  List.filled_by(areas.size, i => Area { ..areas[i], offset: offsets[i] })
+}
+
 // Says how much of the target shows through all of the areas, without scrolling them.
 pub fn visibility(areas: [Area], target: Rect) -> Visibility {
   x = chain.visible_part(areas.map(x_track), x_span(target)) else return :hidden

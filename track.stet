@@ -5,6 +5,8 @@
 // of scrolling.
 import ./span { Coordinate, Length, Span }
 
+pub type Alignment = nearest | start | center | end
+
 pub data Track {
   position: Coordinate,  // Where the viewport is, in the content of the next track out.
   viewport: Length,
@@ -14,6 +16,11 @@ pub data Track {
   covered_high: Length,
   is_reversed: Bool,
 }
+
+fn Track.max_offset(self) -> Length { max(@content - @viewport, 0) }
+
+// Returns the closest offset that's in the scrolling range.
+pub fn Track.in_range(self, offset: Int) -> Length { offset.clamp(0, @max_offset()) }
 
 // Returns the position in the content that's at the viewport's low edge, at a given offset.
 fn Track.origin(self, offset: Coordinate) -> Int {
@@ -35,4 +42,40 @@ pub fn Track.window(self, outer: Span) -> Window? {
 pub fn Track.content_in(self, window: Window, offset: Coordinate) -> Span {
   origin = @origin(offset)
   Span { low: origin + window.low, high: origin + window.high }
+}
+
+// Returns the part of a target that a window shows at a given offset, as a span of the outer
+// content.
+pub fn Track.carry(self, window: Window, offset: Coordinate, target: Span) -> Span? {
+  part = try target.part_in(@content_in(window, offset))
+  shift = @position - @origin(offset)
+  Span { low: part.low + shift, high: part.high + shift }
+}
+
+// Returns the offsets that line a target up with the start of a window, and with its end. They may
+// be out of range.
+fn Track.aligned_offsets(self, window: Window, target: Span) -> (Int, Int) {
+  unscrolled = @content_in(window, 0)
+  if @is_reversed {
+    (unscrolled.high - target.high, unscrolled.low - target.low)
+  } else {
+    (target.low - unscrolled.low, target.high - unscrolled.high)
+  }
+}
+
+// Returns the offset to scroll to. It always shows as much of the target as any offset would.
+pub fn Track.offset_for(self, window: Window, target: Span, alignment: Alignment) -> Length {
+  (at_start, at_end) = @aligned_offsets(window, target)
+
+  // Between those two, either the window holds the target or the target fills the window. So the
+  // offsets from first to last are the ones that show the most.
+  first = @in_range(min(at_start, at_end))
+  last = @in_range(max(at_start, at_end))
+
+  match alignment {
+    :nearest => @offset.clamp(first, last)
+    :start => @in_range(at_start)
+    :center => @in_range((at_start + at_end).floor_div(2))
+    :end => @in_range(at_end)
+  }
 }

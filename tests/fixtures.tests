@@ -1,5 +1,5 @@
 // Areas and targets that the examples share.
-import intoview { Area, Extent, Point, Rect }
+import intoview { Alignment, Area, Extent, Point, Rect, scroll_into_view }
 
 // A page that's 100 by 100, with content that's 1000 tall.
 pub fn page(offset: Int = 0) -> Area {
@@ -29,3 +29,12 @@ pub fn row(y: Int, height: Int) -> Rect { Rect { y, width: 100, height } }
 
 // A target in a carousel.
 pub fn card(x: Int, width: Int) -> Rect { Rect { x, width, height: 20 } }
+
+// The new offsets along one axis.
+pub fn scrolled_x(areas: [Area], target: Rect, alignment: Alignment = :nearest) -> List<Int> {
+  scroll_into_view(areas, target, horizontal: alignment).offsets.map(offset => Int(offset.x))
+}
+
+pub fn scrolled_y(areas: [Area], target: Rect, alignment: Alignment = :nearest) -> List<Int> {
+  scroll_into_view(areas, target, vertical: alignment).offsets.map(offset => Int(offset.y))
+}
