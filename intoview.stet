@@ -34,6 +34,9 @@ pub data Area {
   // A reversed axis starts at the right or the bottom, and its offset grows leftward or upward.
   is_reversed_x: Bool = false,
   is_reversed_y: Bool = false,
+  // The offsets that the area prefers to rest at, in any order.
+  snaps_x: List<Coordinate> = [],
+  snaps_y: List<Coordinate> = [],
 }
 
 // How much of a target can be seen. A part is in the same coordinates as the target.
@@ -86,6 +89,7 @@ fn x_track(area: Area) -> Track {
     covered_low: area.covered.left,
     covered_high: area.covered.right,
     is_reversed: area.is_reversed_x,
+    snaps: area.snaps_x,
   }
 }
 
@@ -98,5 +102,6 @@ fn y_track(area: Area) -> Track {
     covered_low: area.covered.top,
     covered_high: area.covered.bottom,
     is_reversed: area.is_reversed_y,
+    snaps: area.snaps_y,
   }
 }

@@ -15,6 +15,7 @@ pub data Track {
   covered_low: Length,
   covered_high: Length,
   is_reversed: Bool,
+  snaps: List<Coordinate>,
 }
 
 fn Track.max_offset(self) -> Length { max(@content - @viewport, 0) }
@@ -72,10 +73,36 @@ pub fn Track.offset_for(self, window: Window, target: Span, alignment: Alignment
   first = @in_range(min(at_start, at_end))
   last = @in_range(max(at_start, at_end))
 
-  match alignment {
-    :nearest => @offset.clamp(first, last)
+  current = @in_range(@offset)
+  if alignment == :nearest and first <= current <= last { return current }
+
+  preferred = match alignment {
+    :nearest => current.clamp(first, last)
     :start => @in_range(at_start)
     :center => @in_range((at_start + at_end).floor_div(2))
     :end => @in_range(at_end)
   }
+
+  @closest_snap(preferred, first, last) else preferred
+}
+
+// Returns the snap point from first to last that's closest to an offset, or the lower one of a tie.
+// A snap point that's out of range stands for the end of the range, as the last cards of a carousel
+// usually do.
+fn Track.closest_snap(self, preferred: Length, first: Length, last: Length) -> Length? {
+  var closest: Length? = none
+  for snap in @snaps {
+    offset = @in_range(snap)
+    if offset < first or offset > last { continue }
+    if closest is some(best) and not is_closer(offset, best, preferred) { continue }
+    closest = offset
+  }
+
+  closest
+}
+
+fn is_closer(offset: Length, rival: Length, preferred: Length) -> Bool {
+  distance = (offset - preferred).abs()
+  rival_distance = (rival - preferred).abs()
+  distance < rival_distance or (distance == rival_distance and offset < rival)
 }
