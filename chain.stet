@@ -15,14 +15,29 @@ pub fn visible_part(tracks: [Track], target: Span) -> Span? {
 // Returns each track's new offset. It works outward, and each track is given the part of the target
 // that the one before it shows.
 pub fn scroll(tracks: [Track], target: Span, alignment: Alignment) -> List<Length> {
+  windows = usable_windows(tracks, target)
   var offsets = List<Length>(), carried: Span? = target
-  for track in tracks {
-    step = step_outward(track, track.window(everywhere), carried, alignment)
+  for i, track in tracks {
+    step = step_outward(track, windows[i], carried, alignment)
     offsets.push(step.offset)
     carried = step.carried
   }
 
   offsets
+}
+
+// Returns the part of each track's viewport that the tracks outside it could scroll into view.
+// Aiming for the whole viewport could leave the target where they can't follow.
+fn usable_windows(tracks: [Track], target: Span) -> List<Window?> {
+  var windows = List<Window?>.filled(tracks.size, none), reach = everywhere
+  for i, track in reverse tracks {
+    window = track.window(reach) else break
+    if window.low == window.high and target.size() > 0 { break }  // Only a caret could show here.
+    windows[i] = window
+    reach = track.reach(window)
+  }
+
+  windows
 }
 
 data Step { offset: Length, carried: Span? }

@@ -45,6 +45,13 @@ pub fn Track.content_in(self, window: Window, offset: Coordinate) -> Span {
   Span { low: origin + window.low, high: origin + window.high }
 }
 
+// Returns all the content that scrolling can bring into a window.
+pub fn Track.reach(self, window: Window) -> Span {
+  unscrolled = @content_in(window, 0)
+  scrolled = @content_in(window, @max_offset())
+  Span { low: min(unscrolled.low, scrolled.low), high: max(unscrolled.high, scrolled.high) }
+}
+
 // Returns the part of a target that a window shows at a given offset, as a span of the outer
 // content.
 pub fn Track.carry(self, window: Window, offset: Coordinate, target: Span) -> Span? {
