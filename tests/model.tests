@@ -1,0 +1,197 @@
+// Compares the package with a search of every offset, in small random layouts. The search looks at
+// one unit of the target at a time, and calls nothing of the package's.
+import intoview {
+  Alignment, Area, Coordinate, Extent, Insets, Point, Rect, Visibility, scroll_into_view,
+  visibility, with_offsets,
+}
+import random { Rng }
+
+const layouts_per_seed = 40
+
+// One axis of an area, and of a target.
+data Line {
+  position: Int,
+  viewport: Int,
+  content: Int,
+  offset: Int,
+  covered_low: Int,
+  covered_high: Int,
+  is_reversed: Bool,
+  snaps: List<Coordinate>,
+}
+
+data Goal { at: Int, size: Int, alignment: Alignment }
+
+fn between(edit rng: Rng, low: Int, high: Int) -> Int { low + rng.below(high - low + 1) }
+
+fn random_line(edit rng: Rng) -> Line {
+  viewport = if rng.below(20) == 0 { 0 } else { between(edit rng, 3, 9) }
+  content = between(edit rng, 4, 14)
+  var snaps = List<Coordinate>()
+  for _ in 0..rng.below(4) { snaps.push(between(edit rng, -1, 10)) }
+  Line {
+    position: between(edit rng, -2, 6),
+    viewport,
+    content,
+    offset: between(edit rng, -1, max(content - viewport, 0) + 1),
+    covered_low: max(between(edit rng, -3, 2), 0),
+    covered_high: max(between(edit rng, -3, 3), 0),
+    is_reversed: rng.below(2) == 0,
+    snaps,
+  }
+}
+
+fn random_lines(edit rng: Rng, depth: Int) -> List<Line> {
+  var lines = List<Line>()
+  for _ in 0..depth { lines.push(random_line(edit rng)) }
+  lines
+}
+
+fn random_goal(edit rng: Rng) -> Goal {
+  size = if rng.below(4) == 0 { rng.below(12) } else { rng.below(4) }
+  Goal { at: between(edit rng, -1, 9), size, alignment: Alignment.all[rng.below(4)] }
+}
+
+fn areas_of(xs: [Line], ys: [Line]) -> List<Area> {
+  List.filled_by(xs.size, i => {
+    (x, y) = (xs[i], ys[i])
+    Area {
+      frame: Rect { x: x.position, y: y.position, width: x.viewport, height: y.viewport },
+      content: Extent { width: x.content, height: y.content },
+      offset: Point { x: x.offset, y: y.offset },
+      covered: Insets {
+        top: y.covered_low,
+        right: x.covered_high,
+        bottom: y.covered_high,
+        left: x.covered_low,
+      },
+      is_reversed_x: x.is_reversed,
+      is_reversed_y: y.is_reversed,
+      snaps_x: x.snaps,
+      snaps_y: y.snaps,
+    }
+  })
+}
+
+fn rect_of(x: Goal, y: Goal) -> Rect { Rect { x: x.at, y: y.at, width: x.size, height: y.size } }
+fn Line.last_offset(self) -> Int { max(@content - @viewport, 0) }
+
+// Where a position in the content is drawn, from the viewport's left or top.
+fn Line.drawn_at(self, offset: Int, at: Int) -> Int {
+  if @is_reversed { @viewport - (@content - at) + offset } else { at - offset }
+}
+
+// The units of the target that can be seen. A caret counts as one unit, with no size.
+fn seen_units(lines: [Line], offsets: [Int], goal: Goal) -> List<Int> {
+  unit = min(goal.size, 1)
+  List.filled_by(max(goal.size, 1), i => goal.at + i).filter(start => {
+    var at = start
+    for i, line in lines {
+      at = line.drawn_at(offsets[i], at)
+      end = line.viewport - line.covered_high
+      if end <= line.covered_low or at < line.covered_low or at + unit > end { return false }
+      at += line.position
+    }
+
+    true
+  })
+}
+
+fn most_units(lines: [Line], chosen: List<Int>, goal: Goal) -> Int {
+  line = lines.get(chosen.size) else return seen_units(lines, chosen, goal).size
+  var most = 0
+  for offset in 0..=line.last_offset() {
+    most = max(most, most_units(lines, chosen + [offset], goal))
+  }
+
+  most
+}
+
+fn expected_visibility(columns: [Int], rows: [Int], target: Rect) -> Visibility {
+  x = columns.first() else return :hidden
+  y = rows.first() else return :hidden
+  part = Rect {
+    x,
+    y,
+    width: min(columns.size, target.width),
+    height: min(rows.size, target.height),
+  }
+
+  if part == target { :whole } else { :partial(part) }
+}
+
+fn check_axis(lines: [Line], offsets: [Int], goal: Goal) {
+  for i, line in lines { expect 0 <= offsets[i] <= line.last_offset() }
+  expect seen_units(lines, offsets, goal).size == most_units(lines, [], goal)
+
+  before = lines.map(line => line.offset.clamp(0, line.last_offset()))
+  if goal.alignment == :nearest and seen_units(lines, before, goal).size == max(goal.size, 1) {
+    expect offsets == before
+  }
+}
+
+test "a chain shows as much as any offsets would, says so, and then stays" (seed: u32) {
+  var rng = random.new(seed)
+  for _ in 0..layouts_per_seed {
+    depth = between(edit rng, 1, 3)
+    (xs, ys) = (random_lines(edit rng, depth), random_lines(edit rng, depth))
+    (x, y) = (random_goal(edit rng), random_goal(edit rng))
+    (areas, target) = (areas_of(xs, ys), rect_of(x, y))
+
+    outcome = scroll_into_view(areas, target, x.alignment, y.alignment)
+    new_xs = outcome.offsets.map(offset => Int(offset.x))
+    new_ys = outcome.offsets.map(offset => Int(offset.y))
+    check_axis(xs, new_xs, x)
+    check_axis(ys, new_ys, y)
+
+    expect outcome.visibility
+      == expected_visibility(seen_units(xs, new_xs, x), seen_units(ys, new_ys, y), target)
+
+    columns = seen_units(xs, xs.map(line => line.offset), x)
+    rows = seen_units(ys, ys.map(line => line.offset), y)
+    expect visibility(areas, target) == expected_visibility(columns, rows, target)
+
+    scrolled = with_offsets(areas, outcome.offsets)
+    expect scroll_into_view(scrolled, target, x.alignment, y.alignment) == outcome
+  }
+}
+
+// Twice the distance from where the alignment wants the target to where an offset draws it.
+fn misalignment(line: Line, offset: Int, goal: Goal) -> Int {
+  low_gap = line.drawn_at(offset, goal.at) - line.covered_low
+  high_gap = line.viewport - line.covered_high - line.drawn_at(offset, goal.at + goal.size)
+  match goal.alignment {
+    :nearest => 2 * (offset - line.offset).abs()
+    :start => 2 * (if line.is_reversed { high_gap } else { low_gap }).abs()
+    :center => (low_gap - high_gap).abs()
+    :end => 2 * (if line.is_reversed { low_gap } else { high_gap }).abs()
+  }
+}
+
+// Returns none if no offset shows any of the target.
+fn expected_offset(line: Line, goal: Goal) -> Int? {
+  most = most_units([line], [], goal)
+  if most == 0 { return none }
+  best = List
+    .filled_by(line.last_offset() + 1, i => Int(i))
+    .filter(offset => seen_units([line], [offset], goal).size == most)
+
+  current = line.offset.clamp(0, line.last_offset())
+  if goal.alignment == :nearest and best.has(current) { return current }
+
+  preferred = try best.min_by(offset => misalignment(line, offset, goal))
+  snaps = line.snaps.map(snap => snap.clamp(0, line.last_offset()))
+  snapped = best.filter(offset => snaps.has(offset))
+  snapped.min_by(offset => (offset - preferred).abs()) else preferred
+}
+
+test "one area picks the offset that a search picks" (seed: u32) {
+  var rng = random.new(seed)
+  for _ in 0..layouts_per_seed {
+    (across, down) = (random_line(edit rng), random_line(edit rng))
+    (x, y) = (random_goal(edit rng), random_goal(edit rng))
+    outcome = scroll_into_view(areas_of([across], [down]), rect_of(x, y), x.alignment, y.alignment)
+    if expected_offset(across, x) is some(offset) { expect outcome.offsets[0].x == offset }
+    if expected_offset(down, y) is some(offset) { expect outcome.offsets[0].y == offset }
+  }
+}
