@@ -15,9 +15,15 @@ pub fn visible_part(tracks: [Track], target: Span) -> Span? {
 // Returns each track's new offset. It works outward, and each track is given the part of the target
 // that the one before it shows.
 pub fn scroll(tracks: [Track], target: Span, alignment: Alignment) -> List<Length> {
+  claim result.size == tracks.size
+  claim every i in 0..tracks.size { result[i] <= tracks[i].max_offset() }
+
   windows = usable_windows(tracks, target)
   var offsets = List<Length>(), carried: Span? = target
   for i, track in tracks {
+    invariant offsets.size == i
+    invariant every j in 0..i { offsets[j] <= tracks[j].max_offset() }
+
     step = step_outward(track, windows[i], carried, alignment)
     offsets.push(step.offset)
     carried = step.carried

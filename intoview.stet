@@ -6,6 +6,8 @@
 
 pub module
 
+must not panic
+
 import ./chain
 import ./span { Span }
 import ./track { Track }
@@ -56,10 +58,19 @@ pub fn scroll_into_view(
   horizontal: Alignment = :nearest,
   vertical: Alignment = :nearest,
 ) -> Outcome {
+  claim terminates
+  claim result.offsets.size == areas.size
+  claim every i in 0..areas.size { is_in_range(areas[i], result.offsets[i]) }
+
   xs = chain.scroll(areas.map(x_track), x_span(target), horizontal)
   ys = chain.scroll(areas.map(y_track), y_span(target), vertical)
   offsets = List.filled_by(areas.size, i => Point { x: xs[i], y: ys[i] })
   Outcome { offsets, visibility: visibility(with_offsets(areas, offsets), target) }
+}
+
+pub spec fn is_in_range(area: Area, offset: Point) -> Bool {
+  0 <= offset.x <= max(area.content.width - area.frame.width, 0)
+    and 0 <= offset.y <= max(area.content.height - area.frame.height, 0)
 }
 
 // Returns the areas as they are after scrolling to the given offsets.

@@ -18,7 +18,7 @@ pub data Track {
   snaps: List<Coordinate>,
 }
 
-fn Track.max_offset(self) -> Length { max(@content - @viewport, 0) }
+pub fn Track.max_offset(self) -> Length { max(@content - @viewport, 0) }
 
 // Returns the closest offset that's in the scrolling range.
 pub fn Track.in_range(self, offset: Int) -> Length { offset.clamp(0, @max_offset()) }

@@ -1,0 +1,34 @@
+import intoview { Alignment, Area, Extent, Insets, Point, Rect, scroll_into_view, with_offsets }
+
+const largest = 1 << 53
+
+test "the far corner of the largest content is reached exactly" {
+  area = Area {
+    frame: Rect { x: -largest, y: -largest, width: 10, height: 10 },
+    content: Extent { width: largest, height: largest },
+    offset: Point { x: -largest, y: largest },
+    covered: Insets { left: 1, top: 1 },
+    is_reversed_y: true,
+    snaps_x: [-largest, largest],
+  }
+
+  target = Rect { x: largest - 3, y: largest - 3, width: 3, height: 3 }
+  outcome = scroll_into_view([area], target)
+  expect outcome.offsets == [Point { x: largest - 10, y: 0 }]
+  expect outcome.visibility == :whole
+}
+
+test "any layout at all settles in range" (
+  areas: List<Area>,
+  target: Rect,
+  x: Alignment,
+  y: Alignment,
+) {
+  outcome = scroll_into_view(areas, target, x, y)
+  for i, area in areas {
+    expect 0 <= outcome.offsets[i].x <= max(area.content.width - area.frame.width, 0)
+    expect 0 <= outcome.offsets[i].y <= max(area.content.height - area.frame.height, 0)
+  }
+
+  expect scroll_into_view(with_offsets(areas, outcome.offsets), target, x, y) == outcome
+}
