@@ -4,12 +4,24 @@ import ./track { Alignment, Track, Window }
 
 // Returns the part of the target that shows through every track, at the offsets that they have.
 pub fn visible_part(tracks: [Track], target: Span) -> Span? {
+  claim result == if seen_from(tracks, 0) is some(seen) { target.part_in(seen) } else { none }
+
   var seen = everywhere
-  for track in reverse tracks {
+  for i, track in reverse tracks {
+    invariant seen_from(tracks, i) == seen
+
     seen = track.content_in(try track.window(seen), track.offset)
   }
 
   target.part_in(seen)
+}
+
+// The content of track i that shows through it and all the tracks outside it.
+pub spec fn seen_from(tracks: [Track], i: Int) -> Span? {
+  decreases tracks.size - i
+
+  track = tracks.get(i) else return everywhere
+  track.content_in(try track.window(try seen_from(tracks, i + 1)), track.offset)
 }
 
 // Returns each track's new offset. It works outward, and each track is given the part of the target

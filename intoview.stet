@@ -88,10 +88,10 @@ pub fn visibility(areas: [Area], target: Rect) -> Visibility {
   if part == target { :whole } else { :partial(part) }
 }
 
-fn x_span(rect: Rect) -> Span { Span { low: rect.x, high: rect.x + rect.width } }
-fn y_span(rect: Rect) -> Span { Span { low: rect.y, high: rect.y + rect.height } }
+internal fn x_span(rect: Rect) -> Span { Span { low: rect.x, high: rect.x + rect.width } }
+internal fn y_span(rect: Rect) -> Span { Span { low: rect.y, high: rect.y + rect.height } }
 
-fn x_track(area: Area) -> Track {
+internal fn x_track(area: Area) -> Track {
   Track {
     position: area.frame.x,
     viewport: area.frame.width,
@@ -104,7 +104,7 @@ fn x_track(area: Area) -> Track {
   }
 }
 
-fn y_track(area: Area) -> Track {
+internal fn y_track(area: Area) -> Track {
   Track {
     position: area.frame.y,
     viewport: area.frame.height,

@@ -1,0 +1,78 @@
+// The package's rules, stated of its public functions. This file is only here for its proofs.
+import ./chain { seen_from }
+import ./intoview { Area, Rect, visibility, x_track, y_track }
+import ./span { Span }
+
+// What it means to be seen, written without any of the package's code: a rectangle in the content
+// of area i is drawn clear of the covers of that area, and of each one outside it.
+spec fn is_seen(areas: [Area], i: Int, x: Int, y: Int, width: Int, height: Int) -> Bool {
+  decreases areas.size - i
+
+  area = areas.get(i) else return true
+  (frame, covered) = (area.frame, area.covered)
+  left = drawn_at(x, area.offset.x, frame.width - area.content.width, area.is_reversed_x)
+  top = drawn_at(y, area.offset.y, frame.height - area.content.height, area.is_reversed_y)
+
+  fits_between(left, width, covered.left, frame.width - covered.right)
+    and fits_between(top, height, covered.top, frame.height - covered.bottom)
+    and is_seen(areas, i + 1, frame.x + left, frame.y + top, width, height)
+}
+
+spec fn drawn_at(at: Int, offset: Int, spare_room: Int, is_reversed: Bool) -> Int {
+  if is_reversed { at + spare_room + offset } else { at - offset }
+}
+
+spec fn fits_between(at: Int, size: Int, low: Int, high: Int) -> Bool {
+  low < high and low <= at and at + size <= high
+}
+
+// A piece has some width and height, unless the rectangle that it's from has none.
+spec fn is_piece_of(piece: Rect, rect: Rect) -> Bool {
+  rect.x <= piece.x
+    and piece.x + piece.width <= rect.x + rect.width
+    and rect.y <= piece.y
+    and piece.y + piece.height <= rect.y + rect.height
+    and (piece.width > 0 or rect.width == 0)
+    and (piece.height > 0 or rect.height == 0)
+}
+
+// A piece of the target is reported as visible exactly when it can be seen.
+pub proof fn visibility_is_true(areas: [Area], target: Rect, piece: Rect) {
+  require is_piece_of(piece, target)
+
+  claim is_seen(areas, 0, piece.x, piece.y, piece.width, piece.height)
+    == match visibility(areas, target) {
+      :hidden => false
+      :partial(part) => is_piece_of(piece, part)
+      :whole => true
+    }
+
+  claim if visibility(areas, target) is :partial(part) {
+    is_piece_of(part, target) and part != target
+  }
+
+  seen_on_both_axes(areas, 0, piece.x, piece.y, piece.width, piece.height)
+}
+
+spec fn holds(seen: Span?, at: Int, size: Int) -> Bool {
+  seen is some(span) and span.low <= at and at + size <= span.high
+}
+
+proof fn seen_on_both_axes(areas: [Area], i: Int, x: Int, y: Int, width: Int, height: Int) {
+  require 0 <= i <= areas.size and width >= 0 and height >= 0
+  require holds(span.everywhere, x, width) and holds(span.everywhere, y, height)
+  decreases areas.size - i
+
+  claim is_seen(areas, i, x, y, width, height)
+    == (holds(seen_from(areas.map(x_track), i), x, width)
+      and holds(seen_from(areas.map(y_track), i), y, height))
+
+  if areas.get(i) is some(area) {
+    (frame, covered) = (area.frame, area.covered)
+    left = drawn_at(x, area.offset.x, frame.width - area.content.width, area.is_reversed_x)
+    top = drawn_at(y, area.offset.y, frame.height - area.content.height, area.is_reversed_y)
+    if fits_between(left, width, 0, frame.width) and fits_between(top, height, 0, frame.height) {
+      seen_on_both_axes(areas, i + 1, frame.x + left, frame.y + top, width, height)
+    }
+  }
+}
