@@ -1,4 +1,6 @@
 // One axis of a whole chain of nested areas. Tracks are listed from the innermost to the outermost.
+part proofs/chain
+
 import ./span { Length, Span, everywhere }
 import ./track { Alignment, Track, Window }
 
@@ -16,25 +18,20 @@ pub fn visible_part(tracks: [Track], target: Span) -> Span? {
   target.part_in(seen)
 }
 
-// The content of track i that shows through it and all the tracks outside it.
-pub spec fn seen_from(tracks: [Track], i: Int) -> Span? {
-  decreases tracks.size - i
-
-  track = tracks.get(i) else return everywhere
-  track.content_in(try track.window(try seen_from(tracks, i + 1)), track.offset)
-}
-
 // Returns each track's new offset. It works outward, and each track is given the part of the target
 // that the one before it shows.
 pub fn scroll(tracks: [Track], target: Span, alignment: Alignment) -> List<Length> {
   claim result.size == tracks.size
   claim every i in 0..tracks.size { result[i] <= tracks[i].max_offset() }
+  claim every i in 0..tracks.size { result[i] == offset_at(tracks, target, alignment, i) }
 
   windows = usable_windows(tracks, target)
   var offsets = List<Length>(), carried: Span? = target
   for i, track in tracks {
     invariant offsets.size == i
     invariant every j in 0..i { offsets[j] <= tracks[j].max_offset() }
+    invariant every j in 0..i { offsets[j] == offset_at(tracks, target, alignment, j) }
+    invariant carried == carried_to(tracks, target, alignment, i)
 
     step = step_outward(track, windows[i], carried, alignment)
     offsets.push(step.offset)
@@ -47,15 +44,27 @@ pub fn scroll(tracks: [Track], target: Span, alignment: Alignment) -> List<Lengt
 // Returns the part of each track's viewport that the tracks outside it could scroll into view.
 // Aiming for the whole viewport could leave the target where they can't follow.
 fn usable_windows(tracks: [Track], target: Span) -> List<Window?> {
-  var windows = List<Window?>.filled(tracks.size, none), reach = everywhere
+  claim result.size == tracks.size
+  claim every i in 0..tracks.size { result[i] == window_at(tracks, target, i) }
+
+  var windows = List<Window?>.filled(tracks.size, none), reach: Span? = everywhere
   for i, track in reverse tracks {
-    window = track.window(reach) else break
-    if window.low == window.high and target.size() > 0 { break }  // Only a caret could show here.
+    invariant windows.size == tracks.size and reach == reach_from(tracks, target, i)
+    invariant every j in i..tracks.size { windows[j] == window_at(tracks, target, j) }
+
+    window = usable_window(track, reach, target)
     windows[i] = window
-    reach = track.reach(window)
+    reach = window.map(opening => track.reach(opening))
   }
 
   windows
+}
+
+fn usable_window(track: Track, outer_reach: Span?, target: Span) -> Window? {
+  window = try track.window(try outer_reach)
+
+  // Only a caret can show in a window that has no size.
+  if window.low < window.high or target.size() == 0 { window } else { none }
 }
 
 data Step { offset: Length, carried: Span? }
@@ -68,4 +77,41 @@ fn step_outward(track: Track, window: Window?, carried: Span?, alignment: Alignm
     // There's nothing to show, or nowhere to show it.
     Step { offset: track.in_range(track.offset), carried: none }
   }
+}
+
+// The rest names the values that those loops have at track i, for the proofs.
+
+// The content of track i that shows through it and all the tracks outside it.
+pub spec fn seen_from(tracks: [Track], i: Int) -> Span? {
+  decreases tracks.size - i
+
+  track = tracks.get(i) else return everywhere
+  track.content_in(try track.window(try seen_from(tracks, i + 1)), track.offset)
+}
+
+// The content of track i that scrolling could bring into view.
+spec fn reach_from(tracks: [Track], target: Span, i: Int) -> Span? {
+  decreases tracks.size - i
+
+  track = tracks.get(i) else return everywhere
+  track.reach(try usable_window(track, reach_from(tracks, target, i + 1), target))
+}
+
+spec fn window_at(tracks: [Track], target: Span, i: Int) -> Window? {
+  usable_window(try tracks.get(i), reach_from(tracks, target, i + 1), target)
+}
+
+// The part of the target that arrives at track i.
+spec fn carried_to(tracks: [Track], target: Span, alignment: Alignment, i: Int) -> Span? {
+  decreases i
+
+  inner = tracks.get(i - 1) else return target
+  carried = carried_to(tracks, target, alignment, i - 1)
+  step_outward(inner, window_at(tracks, target, i - 1), carried, alignment).carried
+}
+
+pub spec fn offset_at(tracks: [Track], target: Span, alignment: Alignment, i: Int) -> Int {
+  track = tracks.get(i) else return 0
+  carried = carried_to(tracks, target, alignment, i)
+  step_outward(track, window_at(tracks, target, i), carried, alignment).offset
 }

@@ -61,6 +61,12 @@ pub fn scroll_into_view(
   claim terminates
   claim result.offsets.size == areas.size
   claim every i in 0..areas.size { is_in_range(areas[i], result.offsets[i]) }
+  claim every i in 0..areas.size {
+    result.offsets[i].x == chain.offset_at(areas.map(x_track), x_span(target), horizontal, i)
+      and result.offsets[i].y == chain.offset_at(areas.map(y_track), y_span(target), vertical, i)
+  }
+
+  claim result.visibility == visibility(with_offsets(areas, result.offsets), target)
 
   xs = chain.scroll(areas.map(x_track), x_span(target), horizontal)
   ys = chain.scroll(areas.map(y_track), y_span(target), vertical)
@@ -76,6 +82,8 @@ pub spec fn is_in_range(area: Area, offset: Point) -> Bool {
 // Returns the areas as they are after scrolling to the given offsets.
 pub fn with_offsets(areas: [Area], offsets: [Point]) -> List<Area> {
   require offsets.size == areas.size
+  claim result.size == areas.size
+  claim every i in 0..areas.size { result[i] == Area { ..areas[i], offset: offsets[i] } }
 
   List.filled_by(areas.size, i => Area { ..areas[i], offset: offsets[i] })
 }

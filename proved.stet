@@ -1,6 +1,9 @@
 // The package's rules, stated of its public functions. This file is only here for its proofs.
 import ./chain { seen_from }
-import ./intoview { Area, Rect, visibility, x_track, y_track }
+import ./intoview {
+  Alignment, Area, Rect, is_in_range, scroll_into_view, visibility, with_offsets, x_span, x_track,
+  y_span, y_track,
+}
 import ./span { Span }
 
 // What it means to be seen, written without any of the package's code: a rectangle in the content
@@ -74,5 +77,25 @@ proof fn seen_on_both_axes(areas: [Area], i: Int, x: Int, y: Int, width: Int, he
     if fits_between(left, width, 0, frame.width) and fits_between(top, height, 0, frame.height) {
       seen_on_both_axes(areas, i + 1, frame.x + left, frame.y + top, width, height)
     }
+  }
+}
+
+// Asking again gives the same offsets, in every alignment.
+pub proof fn asking_twice_changes_nothing(
+  areas: [Area],
+  target: Rect,
+  horizontal: Alignment,
+  vertical: Alignment,
+) {
+  spec first = scroll_into_view(areas, target, horizontal, vertical)
+  spec scrolled = with_offsets(areas, first.offsets)
+
+  claim scroll_into_view(scrolled, target, horizontal, vertical).offsets == first.offsets
+
+  prove every i in 0..areas.size {
+    scroll_into_view(scrolled, target, horizontal, vertical).offsets[i] == first.offsets[i]
+  } by {
+    chain.settles(areas.map(x_track), scrolled.map(x_track), x_span(target), horizontal, i)
+    chain.settles(areas.map(y_track), scrolled.map(y_track), y_span(target), vertical, i)
   }
 }
