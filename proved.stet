@@ -99,3 +99,16 @@ pub proof fn asking_twice_changes_nothing(
     chain.settles(areas.map(y_track), scrolled.map(y_track), y_span(target), vertical, i)
   }
 }
+
+// In nearest mode, a target that's already fully visible moves nothing.
+pub proof fn visible_target_moves_nothing(areas: [Area], target: Rect) {
+  require every area in areas { is_in_range(area, area.offset) }
+  require visibility(areas, target) == :whole
+
+  claim every i in 0..areas.size {
+    scroll_into_view(areas, target, :nearest, :nearest).offsets[i] == areas[i].offset
+  }
+
+  chain.stays(areas.map(x_track), x_span(target), 0)
+  chain.stays(areas.map(y_track), y_span(target), 0)
+}
