@@ -1,8 +1,8 @@
 // The package's rules, stated of its public functions. This file is only here for its proofs.
 import ./chain { seen_from }
 import ./intoview {
-  Alignment, Area, Rect, is_in_range, scroll_into_view, visibility, with_offsets, x_span, x_track,
-  y_span, y_track,
+  Alignment, Area, Point, Rect, is_in_range, scroll_into_view, visibility, with_offsets, x_span,
+  x_track, y_span, y_track,
 }
 import ./span { Span }
 
@@ -111,4 +111,45 @@ pub proof fn visible_target_moves_nothing(areas: [Area], target: Rect) {
 
   chain.stays(areas.map(x_track), x_span(target), 0)
   chain.stays(areas.map(y_track), y_span(target), 0)
+}
+
+// No offsets in range show more of the target, in width or in height. So if any show all of it,
+// then no snap point, cover or alignment keeps it from being shown.
+pub proof fn no_offsets_show_more(
+  areas: [Area],
+  target: Rect,
+  horizontal: Alignment,
+  vertical: Alignment,
+  other: [Point],
+) {
+  require other.size == areas.size
+  require every i in 0..areas.size { is_in_range(areas[i], other[i]) }
+
+  spec outcome = scroll_into_view(areas, target, horizontal, vertical)
+
+  claim match visibility(with_offsets(areas, other), target) {
+    :hidden => true
+    :partial(rival) => outcome.visibility == :whole
+      or (outcome.visibility is :partial(part)
+        and part.width >= rival.width
+        and part.height >= rival.height)
+    :whole => outcome.visibility == :whole
+  }
+
+  scrolled = with_offsets(areas, outcome.offsets)
+  moved = with_offsets(areas, other)
+  chain.shows_the_most(
+    areas.map(x_track),
+    scrolled.map(x_track),
+    moved.map(x_track),
+    x_span(target),
+    horizontal,
+  )
+  chain.shows_the_most(
+    areas.map(y_track),
+    scrolled.map(y_track),
+    moved.map(y_track),
+    y_span(target),
+    vertical,
+  )
 }

@@ -101,3 +101,57 @@ pub proof fn stays(tracks: [Track], target: Span, i: Int) {
     stays(tracks, target, i + 1)
   }
 }
+
+spec fn common(a: Span?, b: Span?) -> Span? { (try a).overlap(try b) }
+
+// If other offsets show `size` of the target, then the ones that `scroll` picks do too. It's enough
+// that so much of what arrives at a track is within its reach, since what it then carries outward
+// is all within the reach of the next.
+proof fn keeps_size(
+  tracks: [Track],
+  scrolled: [Track],
+  other: [Track],
+  target: Span,
+  alignment: Alignment,
+  size: Int,
+  i: Int,
+) {
+  spec carried = carried_to(tracks, target, alignment, i)
+
+  require is_scrolled(tracks, scrolled, target, alignment) and 0 <= i <= tracks.size
+  require is_same_layout(tracks, other) and are_in_range(other)
+  require has_room(seen_from(other, i), target, size)
+  require has_room(common(carried, reach_from(tracks, target, i)), target, size)
+  require if target.size() == 0 { carried is some(caret) and caret.size() == 0 }
+  decreases tracks.size - i
+
+  claim has_room(common(carried, seen_from(scrolled, i)), target, size)
+
+  if i < tracks.size {
+    seen_is_reachable(tracks, other, target, size, i + 1)
+    prove window_at(tracks, target, i) is some(window) and window.high - window.low >= size
+    prove has_room(carried_to(tracks, target, alignment, i + 1), target, size)
+    prove contains(reach_from(tracks, target, i + 1), carried_to(tracks, target, alignment, i + 1))
+    keeps_size(tracks, scrolled, other, target, alignment, size, i + 1)
+  }
+}
+
+pub proof fn shows_the_most(
+  tracks: [Track],
+  scrolled: [Track],
+  other: [Track],
+  target: Span,
+  alignment: Alignment,
+) {
+  require is_scrolled(tracks, scrolled, target, alignment)
+  require is_same_layout(tracks, other) and are_in_range(other)
+
+  claim if visible_part(other, target) is some(rival) {
+    visible_part(scrolled, target) is some(part) and part.size() >= rival.size()
+  }
+
+  if visible_part(other, target) is some(rival) {
+    seen_is_reachable(tracks, other, target, rival.size(), 0)
+    keeps_size(tracks, scrolled, other, target, alignment, rival.size(), 0)
+  }
+}
