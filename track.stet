@@ -73,6 +73,13 @@ fn Track.aligned_offsets(self, window: Window, target: Span) -> (Int, Int) {
 
 // Returns the offset to scroll to. It always shows as much of the target as any offset would.
 pub fn Track.offset_for(self, window: Window, target: Span, alignment: Alignment) -> Length {
+  // It ends on a snap point if there's one that shows as much, unless nearest mode leaves it alone.
+  claim if @amount_shown(window, target, result) is some(amount) {
+    (alignment == :nearest and result == @in_range(@offset))
+      or @snaps.any(snap => @in_range(snap) == result)
+      or @snaps.all(snap => (@amount_shown(window, target, @in_range(snap)) else -1) < amount)
+  }
+
   (at_start, at_end) = @aligned_offsets(window, target)
 
   // Between those two, either the window holds the target or the target fills the window. So the
@@ -91,6 +98,10 @@ pub fn Track.offset_for(self, window: Window, target: Span, alignment: Alignment
   }
 
   @closest_snap(preferred, first, last) else preferred
+}
+
+spec fn Track.amount_shown(self, window: Window, target: Span, offset: Length) -> Int? {
+  (try target.part_in(@content_in(window, offset))).size()
 }
 
 // Returns the snap point from first to last that's closest to an offset, or the lower one of a tie.
