@@ -19,3 +19,17 @@
    point, toolbar or keyboard hides it.
 5. What's reported as visible is just what I can see.
 6. An area that's scrolled lands on a snap point, unless each of them would hide some of the target.
+
+## Other rules
+- The two axes are worked out separately. A target that can't be shown across is still scrolled to
+  vertically, and the other way round.
+- An area that can't show any of the target scrolls as near to it as it can, and the areas outside it
+  stay where they are on that axis.
+- An area that's all covered, or that can never be scrolled into view, stays where it is on that axis.
+- A target with no width or height, such as a caret, is visible on the very edge of an area. A larger
+  one that only touches the edge is hidden.
+- A snap point that's out of range stands for that end of the range.
+- Snapping has no distance limit. Of two snap points that are equally close, the lower offset wins.
+- A center that falls between two offsets takes the lower one.
+- With no areas, there's nothing to scroll, and the target is fully visible.
+- `visibility` measures an overscrolled area where it is, without pulling it into range.
