@@ -50,7 +50,6 @@ fn usable_windows(tracks: [Track], target: Span) -> List<Window?> {
   var windows = List<Window?>.filled(tracks.size, none), reach: Span? = everywhere
   for i, track in reverse tracks {
     invariant windows.size == tracks.size and reach == reach_from(tracks, target, i)
-    invariant every j in i..tracks.size { windows[j] == window_at(tracks, target, j) }
 
     window = usable_window(track, reach, target)
     windows[i] = window

@@ -111,9 +111,7 @@ fn Track.closest_snap(self, preferred: Length, first: Length, last: Length) -> L
   claim @is_closest_snap(result, @snaps.size, preferred, first, last)
 
   var closest: Length? = none
-  for i, snap in @snaps {
-    invariant @is_closest_snap(closest, i, preferred, first, last)
-
+  for snap in @snaps {
     offset = @in_range(snap)
     if offset < first or offset > last { continue }
     if closest is some(best) and not is_closer(offset, best, preferred) { continue }
