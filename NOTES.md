@@ -18,7 +18,8 @@
 4. If some way of scrolling would show me the whole target, I get to see the whole target. No snap
    point, toolbar or keyboard hides it.
 5. What's reported as visible is just what I can see.
-6. An area that's scrolled lands on a snap point, unless each of them would hide some of the target.
+6. An area that scrolls to show the target lands on a snap point, unless each of them would hide
+   more of it.
 
 ## Other rules
 - The two axes are worked out separately. A target that can't be shown across is still scrolled to

@@ -108,7 +108,13 @@ spec fn Track.amount_shown(self, window: Window, target: Span, offset: Length) -
 // A snap point that's out of range stands for the end of the range, as the last cards of a carousel
 // usually do.
 fn Track.closest_snap(self, preferred: Length, first: Length, last: Length) -> Length? {
-  claim @is_closest_snap(result, @snaps.size, preferred, first, last)
+  spec allowed = @snaps.map(snap => @in_range(snap)).filter(offset => first <= offset <= last)
+
+  claim if result is some(best) {
+    allowed.has(best) and every offset in allowed { not is_closer(offset, best, preferred) }
+  } else {
+    allowed.is_empty()
+  }
 
   var closest: Length? = none
   for snap in @snaps {
@@ -125,26 +131,4 @@ fn is_closer(offset: Length, rival: Length, preferred: Length) -> Bool {
   distance = (offset - preferred).abs()
   rival_distance = (rival - preferred).abs()
   distance < rival_distance or (distance == rival_distance and offset < rival)
-}
-
-// Says that `found` is the answer for the first `count` snap points.
-spec fn Track.is_closest_snap(
-  self,
-  found: Length?,
-  count: Int,
-  preferred: Length,
-  first: Int,
-  last: Int,
-) -> Bool {
-  if found is some(best) {
-    first <= best <= last
-      and (any i in 0..min(count, @snaps.size) { @in_range(@snaps[i]) == best })
-      and every i in 0..min(count, @snaps.size) {
-        if first <= @in_range(@snaps[i]) <= last {
-          not is_closer(@in_range(@snaps[i]), best, preferred)
-        }
-      }
-  } else {
-    every i in 0..min(count, @snaps.size) { not (first <= @in_range(@snaps[i]) <= last) }
-  }
 }
