@@ -18,6 +18,9 @@ data Line {
   covered_high: Int,
   is_reversed: Bool,
   snaps: List<Coordinate>,
+  // How much more of each side, past its cover, the outer areas could never show.
+  lost_low: Int = 0,
+  lost_high: Int = 0,
 }
 
 data Goal { at: Int, size: Int, alignment: Alignment }
@@ -75,6 +78,8 @@ fn areas_of(xs: [Line], ys: [Line]) -> List<Area> {
 
 fn rect_of(x: Goal, y: Goal) -> Rect { Rect { x: x.at, y: y.at, width: x.size, height: y.size } }
 fn Line.last_offset(self) -> Int { max(@content - @viewport, 0) }
+fn Line.low_edge(self) -> Int { @covered_low + @lost_low }
+fn Line.high_edge(self) -> Int { @viewport - @covered_high - @lost_high }
 
 // Where a position in the content is drawn, from the viewport's left or top.
 fn Line.drawn_at(self, offset: Int, at: Int) -> Int {
@@ -88,8 +93,8 @@ fn seen_units(lines: [Line], offsets: [Int], goal: Goal) -> List<Int> {
     var at = start
     for i, line in lines {
       at = line.drawn_at(offsets[i], at)
-      end = line.viewport - line.covered_high
-      if end <= line.covered_low or at < line.covered_low or at + unit > end { return false }
+      if line.viewport - line.covered_high <= line.covered_low { return false }
+      if at < line.low_edge() or at + unit > line.high_edge() { return false }
       at += line.position
     }
 
@@ -158,8 +163,8 @@ test "a chain shows as much as any offsets would, says so, and then stays" (seed
 
 // Twice the distance from where the alignment wants the target to where an offset draws it.
 fn misalignment(line: Line, offset: Int, goal: Goal) -> Int {
-  low_gap = line.drawn_at(offset, goal.at) - line.covered_low
-  high_gap = line.viewport - line.covered_high - line.drawn_at(offset, goal.at + goal.size)
+  low_gap = line.drawn_at(offset, goal.at) - line.low_edge()
+  high_gap = line.high_edge() - line.drawn_at(offset, goal.at + goal.size)
   match goal.alignment {
     :nearest => 2 * (offset - line.offset).abs()
     :start => 2 * (if line.is_reversed { high_gap } else { low_gap }).abs()
@@ -193,5 +198,51 @@ test "one area picks the offset that a search picks" (seed: u32) {
     outcome = scroll_into_view(areas_of([across], [down]), rect_of(x, y), x.alignment, y.alignment)
     if expected_offset(across, x) is some(offset) { expect outcome.offsets[0].x == offset }
     if expected_offset(down, y) is some(offset) { expect outcome.offsets[0].y == offset }
+  }
+}
+
+// Returns the first line, less each unit of its viewport that no offsets of the others would show.
+// It's none if that leaves nothing.
+fn reachable_part(lines: [Line], goal: Goal) -> Line? {
+  (line, unit) = (lines[0], min(goal.size, 1))
+  chain = [Line { ..line, content: line.viewport }] + lines[1..]
+  open = List
+    .filled_by(line.viewport + 1, at => Int(at))
+    .filter(at => most_units(chain, [], Goal { ..goal, at, size: unit }) > 0)
+
+  (low, high) = (try open.first(), unit + try open.last())
+  Line { ..line, lost_low: low - line.low_edge(), lost_high: line.high_edge() - high }
+}
+
+// Searches each area in turn, for the units of the target that the one inside it shows.
+fn expected_offsets(lines: [Line], target: Goal) -> List<Int> {
+  var offsets = lines.map(line => line.offset.clamp(0, line.last_offset())), goal = target
+  for i in 0..lines.size {
+    line = reachable_part(lines[i..], goal) else break
+    offsets[i] = expected_offset(line, goal) else closer_end(line, goal)
+    units = seen_units([line], [offsets[i]], goal)
+    first = units.first() else break
+    at = line.position + line.drawn_at(offsets[i], first)
+    goal = Goal { ..goal, at, size: min(units.size, goal.size) }
+  }
+
+  offsets
+}
+
+// The end of the range that comes closer to a target that no offset shows.
+fn closer_end(line: Line, goal: Goal) -> Int {
+  (centered, last) = (Goal { ..goal, alignment: :center }, line.last_offset())
+  if misalignment(line, last, centered) < misalignment(line, 0, centered) { last } else { 0 }
+}
+
+test "each area of a chain picks the offset that a search picks" (seed: u32) {
+  var rng = random.new(seed)
+  for _ in 0..layouts_per_seed {
+    depth = between(edit rng, 1, 4)
+    (xs, ys) = (random_lines(edit rng, depth), random_lines(edit rng, depth))
+    (x, y) = (random_goal(edit rng), random_goal(edit rng))
+    outcome = scroll_into_view(areas_of(xs, ys), rect_of(x, y), x.alignment, y.alignment)
+    expect outcome.offsets.map(offset => Int(offset.x)) == expected_offsets(xs, x)
+    expect outcome.offsets.map(offset => Int(offset.y)) == expected_offsets(ys, y)
   }
 }

@@ -1,0 +1,56 @@
+// Where an outer area lands, when it has snap points or a direction of its own.
+import intoview { Alignment, Area, Extent, Insets, Outcome, Point, Rect, scroll_into_view }
+import ./fixtures { card, carousel, page, placed, row, scrolled_x, scrolled_y }
+
+const panel = Area {
+  frame: Rect { y: 600, width: 100, height: 50 },
+  content: Extent { width: 100, height: 400 },
+}
+
+// In the panel, offsets from 170 to 200 show all of this.
+const hit = row(200, 20)
+
+test "an outer area lines up the target, and not the area that holds it" {
+  inner = Area { ..panel, snaps_y: [190] }
+  expect scrolled_y([inner, page()], hit, :start) == [190, 610]
+  expect scrolled_y([inner, page()], hit, :center) == [190, 570]
+  expect scrolled_y([inner, page()], hit, :end) == [190, 530]
+  expect scrolled_y([inner, page(900)], hit, :nearest) == [190, 610]
+}
+
+test "an outer area takes its closest snap point that shows the target" {
+  outer = Area { ..page(), snaps_y: [601, 549, 595, 570, 555] }
+  expect scrolled_y([panel, outer], hit, :start) == [200, 595]
+  expect scrolled_y([panel, outer], hit, :center) == [185, 570]
+  expect scrolled_y([panel, outer], hit, each(Alignment.end, :nearest)) == [170, 555]
+}
+
+test "start and end follow each area's own direction" {
+  chat = Area { ..page(), covered: Insets { top: 10, bottom: 30 }, is_reversed_y: true }
+  expect scrolled_y([panel, chat], hit, :start) == [200, 350]
+  expect scrolled_y([panel, chat], hit, :end) == [170, 280]
+
+  reversed = Area { ..panel, is_reversed_y: true }
+  expect scrolled_y([reversed, page()], hit, :start) == [180, 630]
+  expect scrolled_y([reversed, chat], hit, :start) == [180, 320]
+}
+
+test "a reversed area with snap points, between two others" {
+  inner = placed(carousel(), 200, 0)
+  middle = placed(Area { ..carousel(), is_reversed_x: true, snaps_x: [170, 230, 290] }, 300, 0)
+  outer = Area { ..carousel(), snaps_x: [260, 300, 340] }
+  expect scrolled_x([inner, middle, outer], card(250, 20), :start) == [250, 230, 300]
+  expect scrolled_x([inner, middle, outer], card(250, 20), :center) == [210, 170, 260]
+  expect scrolled_x([inner, middle, outer], card(250, 20), :end) == [170, 170, 300]
+}
+
+test "an inner area doesn't give up its alignment so that an outer one can snap" {
+  // The page's snap point would show the hit if the panel were at 170.
+  expect scrolled_y([panel, Area { ..page(), snaps_y: [620] }], hit, :start) == [200, 600]
+}
+
+test "a snap point that cuts the target is passed over, even if an outer area cuts it more" {
+  inner = Area { ..page(), snaps_y: [520] }
+  expect scroll_into_view([inner, panel], row(500, 80), vertical: :start)
+    == Outcome { offsets: [Point { y: 500 }, Point {}], visibility: :partial(row(500, 50)) }
+}
