@@ -1,10 +1,14 @@
 // The package's rules, stated of its public functions. This file is only here for its proofs.
+part proofs/proved
+
 import ./chain { seen_from }
 import ./intoview {
   Alignment, Area, Point, Rect, is_in_range, scroll_into_view, visibility, with_offsets, x_span,
   x_track, y_span, y_track,
 }
+import ./meaning { Axis, Stretch, along, are_allowed, is_in_view, line_of, stretch_of }
 import ./span { Span }
+import ./track { Track }
 
 // What it means to be seen, written without any of the package's code: a rectangle in the content
 // of area i is drawn clear of the covers of that area, and of each one outside it.
@@ -111,6 +115,28 @@ pub proof fn visible_target_moves_nothing(areas: [Area], target: Rect) {
 
   chain.stays(areas.map(x_track), x_span(target), 0)
   chain.stays(areas.map(y_track), y_span(target), 0)
+}
+
+// Nearest mode on one axis leaves that axis alone if the target is in view along it, whatever the
+// other axis shows, and however that one is aligned.
+pub proof fn nearest_leaves_its_axis_alone(
+  areas: [Area],
+  target: Rect,
+  horizontal: Alignment,
+  vertical: Alignment,
+  axis: Axis,
+) {
+  spec before = areas.map(area => area.offset)
+  spec after = scroll_into_view(areas, target, horizontal, vertical).offsets
+
+  require (if axis == :x { horizontal } else { vertical }) == :nearest
+  require are_allowed(areas, before, axis)
+  require is_in_view(areas, before, axis, 0, stretch_of(target, axis))
+
+  claim every i in 0..areas.size { along(after[i], axis) == along(before[i], axis) }
+
+  in_view_is_seen(areas, before, axis, 0, stretch_of(target, axis))
+  chain.stays(tracks_of(areas, axis), span_of(target, axis), 0)
 }
 
 // No offsets in range show more of the target, in width or in height. So if any show all of it,

@@ -23,6 +23,12 @@ test "nearest fills the viewport with a target that's too large for it" {
   expect scrolled_y([page(450)], row(300, 400)) == [450]
 }
 
+test "nearest leaves its axis alone while the other one scrolls to a hidden target" {
+  inner = placed(Area { ..carousel(213), snaps_x: [200] }, 0, 500)
+  outcome = scroll_into_view([inner, page()], card(250, 20), vertical: :center)
+  expect outcome.offsets == [Point { x: 213 }, Point { y: 460 }]
+}
+
 test "the target is aligned in what the covers leave" {
   area = Area { ..page(), covered: Insets { top: 10, bottom: 40 } }
   expect scrolled_y([area], row(500, 20), :start) == [490]
