@@ -96,12 +96,12 @@ spec fn reach_from(tracks: [Track], target: Span, i: Int) -> Span? {
   track.reach(try usable_window(track, reach_from(tracks, target, i + 1), target))
 }
 
-spec fn window_at(tracks: [Track], target: Span, i: Int) -> Window? {
+pub spec fn window_at(tracks: [Track], target: Span, i: Int) -> Window? {
   usable_window(try tracks.get(i), reach_from(tracks, target, i + 1), target)
 }
 
 // The part of the target that arrives at track i.
-spec fn carried_to(tracks: [Track], target: Span, alignment: Alignment, i: Int) -> Span? {
+pub spec fn carried_to(tracks: [Track], target: Span, alignment: Alignment, i: Int) -> Span? {
   decreases i
 
   inner = tracks.get(i - 1) else return target

@@ -32,6 +32,7 @@ pub spec data Line {
   position: Int,
   overflow: Int,       // It's negative if the content is smaller than the frame.
   uncovered: Stretch,  // It's measured from the frame's left or top.
+  offset: Int,
   is_reversed: Bool,
   snaps: List<Coordinate>,
 }
@@ -42,6 +43,7 @@ pub spec fn line_of(area: Area, axis: Axis) -> Line {
       position: area.frame.x,
       overflow: area.content.width - area.frame.width,
       uncovered: Stretch { low: area.covered.left, high: area.frame.width - area.covered.right },
+      offset: area.offset.x,
       is_reversed: area.is_reversed_x,
       snaps: area.snaps_x,
     }
@@ -49,6 +51,7 @@ pub spec fn line_of(area: Area, axis: Axis) -> Line {
       position: area.frame.y,
       overflow: area.content.height - area.frame.height,
       uncovered: Stretch { low: area.covered.top, high: area.frame.height - area.covered.bottom },
+      offset: area.offset.y,
       is_reversed: area.is_reversed_y,
       snaps: area.snaps_y,
     }
@@ -57,6 +60,10 @@ pub spec fn line_of(area: Area, axis: Axis) -> Line {
 
 pub spec fn Line.last_offset(self) -> Int { max(@overflow, 0) }
 pub spec fn Line.allows(self, offset: Int) -> Bool { 0 <= offset <= @last_offset() }
+spec fn Line.pulled_in(self, offset: Int) -> Int { min(max(offset, 0), @last_offset()) }
+
+// Where the area starts from. An offset that's out of range is first pulled to the nearer end.
+pub spec fn Line.current(self) -> Int { @pulled_in(@offset) }
 
 // How far an offset moves the content from the frame's left or top.
 pub spec fn Line.shift(self, offset: Int) -> Int {
@@ -82,4 +89,73 @@ pub spec fn is_in_view(areas: [Area], offsets: [Point], axis: Axis, i: Int, part
   line.uncovered.low < line.uncovered.high
     and line.uncovered.holds(drawn)
     and is_in_view(areas, offsets, axis, i + 1, drawn.moved(line.position))
+}
+
+// How much two stretches have in common. If they're apart, it's negative by the gap between them.
+pub spec fn Stretch.overlap(self, other: Stretch) -> Int {
+  min(@high, other.high) - max(@low, other.low)
+}
+
+// What two stretches have in common. A single point only counts if the target is a caret.
+spec fn Stretch.cut_to(self, other: Stretch, target: Stretch) -> Stretch? {
+  if @overlap(other) < min(target.high - target.low, 1) { return none }
+  Stretch { low: max(@low, other.low), high: min(@high, other.high) }
+}
+
+// An area's opening is the part of its frame that's uncovered, and that the areas outside it could
+// scroll into view.
+pub spec fn opening_of(areas: [Area], axis: Axis, target: Stretch, i: Int) -> Stretch? {
+  decreases areas.size - i
+
+  line = line_of(try areas.get(i), axis)
+  if line.uncovered.low >= line.uncovered.high { return none }
+  if i + 1 == areas.size { return line.uncovered }
+
+  outer = line_of(areas[i + 1], axis)
+  outer_opening = try opening_of(areas, axis, target, i + 1)
+  (first, last) = (outer.shift(0), outer.shift(outer.last_offset()))
+  reach = Stretch {
+    low: outer_opening.low - max(first, last),
+    high: outer_opening.high - min(first, last),
+  }
+
+  line.uncovered.cut_to(reach.moved(-line.position), target)
+}
+
+// The part of the target that some offsets show through the openings inside area i, as a stretch of
+// its content.
+pub spec fn part_in(
+  areas: [Area],
+  offsets: [Point],
+  axis: Axis,
+  target: Stretch,
+  i: Int,
+) -> Stretch? {
+  decreases i
+
+  if i <= 0 { return target }
+  inner = line_of(try areas.get(i - 1), axis)
+  part = try part_in(areas, offsets, axis, target, i - 1)
+  drawn = part.moved(inner.shift(along(try offsets.get(i - 1), axis)))
+  shown = try drawn.cut_to(try opening_of(areas, axis, target, i - 1), target)
+  shown.moved(inner.position)
+}
+
+// What one area has to show on one axis, and where.
+pub spec data View { line: Line, opening: Stretch, part: Stretch }
+
+// It's none if area i has no opening, or the areas inside it show nothing. It doesn't depend on the
+// area's own offset.
+pub spec fn view_of(areas: [Area], offsets: [Point], axis: Axis, target: Rect, i: Int) -> View? {
+  View {
+    line: line_of(try areas.get(i), axis),
+    opening: try opening_of(areas, axis, stretch_of(target, axis), i),
+    part: try part_in(areas, offsets, axis, stretch_of(target, axis), i),
+  }
+}
+
+// How much of the part an offset shows. If it shows none, that's negative by how far it falls
+// short.
+pub spec fn View.shown(self, offset: Int) -> Int {
+  @part.moved(@line.shift(offset)).overlap(@opening)
 }

@@ -1,14 +1,17 @@
 // The package's rules, stated of its public functions. This file is only here for its proofs.
 part proofs/proved
 
-import ./chain { seen_from }
+import ./chain { carried_to, offset_at, seen_from, window_at }
 import ./intoview {
   Alignment, Area, Point, Rect, is_in_range, scroll_into_view, visibility, with_offsets, x_span,
   x_track, y_span, y_track,
 }
-import ./meaning { Axis, Stretch, along, are_allowed, is_in_view, line_of, stretch_of }
+import ./meaning {
+  Axis, Stretch, View, along, are_allowed, is_in_view, line_of, opening_of, part_in, stretch_of,
+  view_of,
+}
 import ./span { Span }
-import ./track { Track }
+import ./track { Track, Window }
 
 // What it means to be seen, written without any of the package's code: a rectangle in the content
 // of area i is drawn clear of the covers of that area, and of each one outside it.
@@ -178,4 +181,29 @@ pub proof fn no_offsets_show_more(
     y_span(target),
     vertical,
   )
+}
+
+// Each area shows as much as any of its offsets would, or else comes as near as it can. One that
+// has nothing to show, or nowhere to show it, stays where it is.
+pub proof fn each_area_shows_the_most(
+  areas: [Area],
+  target: Rect,
+  horizontal: Alignment,
+  vertical: Alignment,
+  axis: Axis,
+  i: Int,
+  rival: Int,
+) {
+  require 0 <= i < areas.size and line_of(areas[i], axis).allows(rival)
+
+  spec offsets = scroll_into_view(areas, target, horizontal, vertical).offsets
+  spec landed = along(offsets[i], axis)
+
+  claim if view_of(areas, offsets, axis, target, i) is some(view) {
+    view.shown(landed) >= view.shown(rival)
+  } else {
+    landed == line_of(areas[i], axis).current()
+  }
+
+  lands_as_its_track(areas, target, horizontal, vertical, axis, i)
 }

@@ -30,3 +30,96 @@ proof fn in_view_is_seen(areas: [Area], offsets: [Point], axis: Axis, i: Int, pa
     in_view_is_seen(areas, offsets, axis, i + 1, drawn.moved(line.position))
   }
 }
+
+spec fn is_same_window(opening: Stretch?, window: Window?) -> Bool {
+  opening == window.map(it => Stretch { low: it.low, high: it.high })
+}
+
+spec fn is_same_span(part: Stretch?, carried: Span?) -> Bool {
+  part == carried.map(it => Stretch { low: it.low, high: it.high })
+}
+
+proof fn opening_is_window(areas: [Area], axis: Axis, target: Rect, i: Int) {
+  require 0 <= i < areas.size
+  decreases areas.size - i
+
+  claim is_same_window(
+    opening_of(areas, axis, stretch_of(target, axis), i),
+    window_at(tracks_of(areas, axis), span_of(target, axis), i),
+  )
+
+  if i + 1 < areas.size { opening_is_window(areas, axis, target, i + 1) }
+}
+
+// Says that some offsets are the ones that the code picks on one axis.
+spec fn are_picked(
+  areas: [Area],
+  offsets: [Point],
+  axis: Axis,
+  target: Rect,
+  alignment: Alignment,
+) -> Bool {
+  offsets.size == areas.size and every i in 0..areas.size {
+    along(offsets[i], axis)
+      == offset_at(tracks_of(areas, axis), span_of(target, axis), alignment, i)
+  }
+}
+
+proof fn part_is_carried(
+  areas: [Area],
+  offsets: [Point],
+  axis: Axis,
+  target: Rect,
+  alignment: Alignment,
+  i: Int,
+) {
+  spec carried = carried_to(tracks_of(areas, axis), span_of(target, axis), alignment, i)
+
+  require are_picked(areas, offsets, axis, target, alignment) and 0 <= i < areas.size
+  decreases i
+
+  claim is_same_span(part_in(areas, offsets, axis, stretch_of(target, axis), i), carried)
+  claim if carried is some(part) { (part.size() == 0) == (span_of(target, axis).size() == 0) }
+
+  if i > 0 {
+    part_is_carried(areas, offsets, axis, target, alignment, i - 1)
+    opening_is_window(areas, axis, target, i - 1)
+  }
+}
+
+// The view that a track is given.
+spec fn view_from(area: Area, axis: Axis, window: Window, part: Span) -> View {
+  View {
+    line: line_of(area, axis),
+    opening: Stretch { low: window.low, high: window.high },
+    part: Stretch { low: part.low, high: part.high },
+  }
+}
+
+// Reduces a rule about one area of a chain to a rule about `Track.offset_for`.
+proof fn lands_as_its_track(
+  areas: [Area],
+  target: Rect,
+  horizontal: Alignment,
+  vertical: Alignment,
+  axis: Axis,
+  i: Int,
+) {
+  require 0 <= i < areas.size
+
+  spec offsets = scroll_into_view(areas, target, horizontal, vertical).offsets
+  spec alignment = if axis == :x { horizontal } else { vertical }
+  spec tracks = tracks_of(areas, axis)
+
+  claim if window_at(tracks, span_of(target, axis), i) is some(window)
+      and carried_to(tracks, span_of(target, axis), alignment, i) is some(part) {
+    view_of(areas, offsets, axis, target, i) == view_from(areas[i], axis, window, part)
+      and along(offsets[i], axis) == track_of(areas[i], axis).offset_for(window, part, alignment)
+  } else {
+    view_of(areas, offsets, axis, target, i) is none
+      and along(offsets[i], axis) == line_of(areas[i], axis).current()
+  }
+
+  opening_is_window(areas, axis, target, i)
+  part_is_carried(areas, offsets, axis, target, alignment, i)
+}
