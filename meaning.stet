@@ -65,6 +65,11 @@ spec fn Line.pulled_in(self, offset: Int) -> Int { min(max(offset, 0), @last_off
 // Where the area starts from. An offset that's out of range is first pulled to the nearer end.
 pub spec fn Line.current(self) -> Int { @pulled_in(@offset) }
 
+// A snap point that's out of range stands for that end of the range.
+pub spec fn Line.snaps_at(self, offset: Int) -> Bool {
+  any snap in @snaps { @pulled_in(snap) == offset }
+}
+
 // How far an offset moves the content from the frame's left or top.
 pub spec fn Line.shift(self, offset: Int) -> Int {
   if @is_reversed { offset - @overflow } else { -offset }
@@ -89,6 +94,23 @@ pub spec fn is_in_view(areas: [Area], offsets: [Point], axis: Axis, i: Int, part
   line.uncovered.low < line.uncovered.high
     and line.uncovered.holds(drawn)
     and is_in_view(areas, offsets, axis, i + 1, drawn.moved(line.position))
+}
+
+// Says that `other` is another way for area i to show the whole target along an axis: the areas
+// inside it are left at `offsets`, and the rest are anywhere in range.
+pub spec fn also_shows_all(
+  areas: [Area],
+  offsets: [Point],
+  other: [Point],
+  axis: Axis,
+  target: Rect,
+  i: Int,
+) -> Bool {
+  0 <= i < areas.size
+    and offsets.size == areas.size
+    and are_allowed(areas, other, axis)
+    and is_in_view(areas, other, axis, 0, stretch_of(target, axis))
+    and every j in 0..i { along(other[j], axis) == along(offsets[j], axis) }
 }
 
 // How much two stretches have in common. If they're apart, it's negative by the gap between them.

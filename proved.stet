@@ -7,8 +7,8 @@ import ./intoview {
   x_track, y_span, y_track,
 }
 import ./meaning {
-  Axis, Stretch, View, along, are_allowed, is_in_view, line_of, opening_of, part_in, stretch_of,
-  view_of,
+  Axis, Stretch, View, along, also_shows_all, are_allowed, is_in_view, line_of, opening_of, part_in,
+  stretch_of, view_of,
 }
 import ./span { Span }
 import ./track { Track, Window }
@@ -206,4 +206,59 @@ pub proof fn each_area_shows_the_most(
   }
 
   lands_as_its_track(areas, target, horizontal, vertical, axis, i)
+}
+
+// If a snap point would show as much, the area lands on one, unless nearest mode leaves it alone.
+pub proof fn each_area_snaps(
+  areas: [Area],
+  target: Rect,
+  horizontal: Alignment,
+  vertical: Alignment,
+  axis: Axis,
+  i: Int,
+  snap: Int,
+) {
+  require 0 <= i < areas.size and line_of(areas[i], axis).snaps_at(snap)
+
+  spec offsets = scroll_into_view(areas, target, horizontal, vertical).offsets
+  spec landed = along(offsets[i], axis)
+  spec alignment = if axis == :x { horizontal } else { vertical }
+
+  claim if view_of(areas, offsets, axis, target, i) is some(view)
+      and view.shown(snap) >= view.shown(landed) {
+    view.line.snaps_at(landed) or (alignment == :nearest and landed == view.line.current())
+  }
+
+  lands_as_its_track(areas, target, horizontal, vertical, axis, i)
+  if window_at(tracks_of(areas, axis), span_of(target, axis), i) is some(window)
+      and carried_to(tracks_of(areas, axis), span_of(target, axis), alignment, i) is some(part) {
+    track_snaps(areas[i], axis, window, part, alignment, snap)
+  }
+}
+
+// The same from the user's side, with no openings: an area never scrolls to rest between snap
+// points when one of them would let the whole target be seen.
+pub proof fn no_good_snap_is_missed(
+  areas: [Area],
+  target: Rect,
+  horizontal: Alignment,
+  vertical: Alignment,
+  axis: Axis,
+  i: Int,
+  other: [Point],
+) {
+  require 0 <= i < areas.size
+
+  spec offsets = scroll_into_view(areas, target, horizontal, vertical).offsets
+  spec landed = along(offsets[i], axis)
+  spec alignment = if axis == :x { horizontal } else { vertical }
+  spec line = line_of(areas[i], axis)
+
+  claim if also_shows_all(areas, offsets, other, axis, target, i)
+      and line.snaps_at(along(other[i], axis)) {
+    line.snaps_at(landed) or (alignment == :nearest and landed == line.current())
+  } by {
+    other_shows_the_part(areas, offsets, other, axis, target, i)
+    each_area_snaps(areas, target, horizontal, vertical, axis, i, along(other[i], axis))
+  }
 }

@@ -123,3 +123,83 @@ proof fn lands_as_its_track(
   opening_is_window(areas, axis, target, i)
   part_is_carried(areas, offsets, axis, target, alignment, i)
 }
+
+proof fn snaps_alike(area: Area, axis: Axis, offset: Int) {
+  spec lane = track_of(area, axis)
+
+  claim line_of(area, axis).snaps_at(offset)
+    == lane.snaps.map(snap => lane.in_range(snap)).any(it => it == offset)
+}
+
+proof fn track_snaps(
+  area: Area,
+  axis: Axis,
+  window: Window,
+  part: Span,
+  alignment: Alignment,
+  snap: Int,
+) {
+  spec view = view_from(area, axis, window, part)
+  spec landed = track_of(area, axis).offset_for(window, part, alignment)
+
+  require view.line.snaps_at(snap)
+
+  claim if view.shown(snap) >= view.shown(landed) {
+    view.line.snaps_at(landed) or (alignment == :nearest and landed == view.line.current())
+  } by {
+    snaps_alike(area, axis, snap)
+    snaps_alike(area, axis, landed)
+    cases axis
+  }
+}
+
+// An opening leaves out nothing that some offsets in range would show.
+proof fn in_view_is_in_opening(
+  areas: [Area],
+  other: [Point],
+  axis: Axis,
+  target: Stretch,
+  i: Int,
+  part: Stretch,
+) {
+  require 0 <= i < areas.size and are_allowed(areas, other, axis)
+  require target.low <= target.high and part.high - part.low == target.high - target.low
+  require is_in_view(areas, other, axis, i, part)
+  decreases areas.size - i
+
+  spec line = line_of(areas[i], axis)
+  spec drawn = part.moved(line.shift(along(other[i], axis)))
+
+  claim opening_of(areas, axis, target, i) is some(opening) and opening.holds(drawn)
+
+  if i + 1 < areas.size {
+    in_view_is_in_opening(areas, other, axis, target, i + 1, drawn.moved(line.position))
+  }
+}
+
+// If other offsets show the whole target, then all of it arrives at area i, and they put it in that
+// area's opening.
+proof fn other_shows_the_part(
+  areas: [Area],
+  offsets: [Point],
+  other: [Point],
+  axis: Axis,
+  target: Rect,
+  i: Int,
+) {
+  require also_shows_all(areas, offsets, other, axis, target, i)
+  decreases i
+
+  claim view_of(areas, offsets, axis, target, i) is some(view)
+    and view.part.high - view.part.low == span_of(target, axis).size()
+    and view.shown(along(other[i], axis)) == span_of(target, axis).size()
+    and is_in_view(areas, other, axis, i, view.part)
+
+  if i > 0 {
+    other_shows_the_part(areas, offsets, other, axis, target, i - 1)
+  }
+
+  if part_in(areas, offsets, axis, stretch_of(target, axis), i) is some(part) {
+    in_view_is_in_opening(areas, other, axis, stretch_of(target, axis), i, part)
+  }
+}
