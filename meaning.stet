@@ -1,7 +1,7 @@
 // The terms that proved.stet uses for its rules about one axis. They only read the fields that a
 // caller fills in. They must call none of the package's code, or a slip there would change the
 // rules along with it.
-import ./intoview { Area, Coordinate, Point, Rect }
+import ./intoview { Alignment, Area, Coordinate, Point, Rect }
 
 pub type Axis = x | y
 
@@ -180,4 +180,23 @@ pub spec fn view_of(areas: [Area], offsets: [Point], axis: Axis, target: Rect, i
 // short.
 pub spec fn View.shown(self, offset: Int) -> Int {
   @part.moved(@line.shift(offset)).overlap(@opening)
+}
+
+// How far an offset is from what an alignment asks for.
+pub spec fn View.miss(self, offset: Int, alignment: Alignment) -> Int {
+  drawn = @part.moved(@line.shift(offset))
+  (low_gap, high_gap) = (drawn.low - @opening.low, @opening.high - drawn.high)
+  (start_gap, end_gap) = if @line.is_reversed { (high_gap, low_gap) } else { (low_gap, high_gap) }
+  match alignment {
+    :nearest => (offset - @line.current()).abs()
+    :start => start_gap.abs()
+    :center => (start_gap - end_gap).floor_div(2).abs()  // An odd unit goes in the start's gap.
+    :end => end_gap.abs()
+  }
+}
+
+// Of two offsets that miss by the same amount, the lower one wins.
+pub spec fn View.is_as_close(self, offset: Int, rival: Int, alignment: Alignment) -> Bool {
+  (miss, rival_miss) = (@miss(offset, alignment), @miss(rival, alignment))
+  miss < rival_miss or (miss == rival_miss and offset <= rival)
 }

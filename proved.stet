@@ -262,3 +262,46 @@ pub proof fn no_good_snap_is_missed(
     each_area_snaps(areas, target, horizontal, vertical, axis, i, along(other[i], axis))
   }
 }
+
+// Each area lands as close as it may to what the alignment asks for. With the rules above, that
+// leaves it just one offset.
+pub proof fn each_area_is_aligned(
+  areas: [Area],
+  target: Rect,
+  horizontal: Alignment,
+  vertical: Alignment,
+  axis: Axis,
+  i: Int,
+  rival: Int,
+) {
+  require 0 <= i < areas.size and line_of(areas[i], axis).allows(rival)
+
+  spec offsets = scroll_into_view(areas, target, horizontal, vertical).offsets
+  spec landed = along(offsets[i], axis)
+  spec alignment = if axis == :x { horizontal } else { vertical }
+  spec found = view_of(areas, offsets, axis, target, i)
+
+  // On a snap point, it's the closest snap point that shows as much. Otherwise it's the closest of
+  // all the offsets that do.
+  claim if found is some(view)
+      and view.shown(rival) >= view.shown(landed)
+      and (view.line.snaps_at(rival) or not view.line.snaps_at(landed)) {
+    view.is_as_close(landed, rival, alignment)
+  }
+
+  // Only a snap point or the end of the range keeps start, center or end from being exact.
+  claim if found is some(view) and alignment != :nearest and not view.line.snaps_at(landed) {
+    view.is_as_close(landed, rival, alignment)
+  }
+
+  // Nearest mode only moves to show more of the target, or to get nearer, and never just to snap.
+  claim if found is some(view) and alignment == :nearest and landed != view.line.current() {
+    view.shown(landed) > view.shown(view.line.current())
+  }
+
+  lands_as_its_track(areas, target, horizontal, vertical, axis, i)
+  if window_at(tracks_of(areas, axis), span_of(target, axis), i) is some(window)
+      and carried_to(tracks_of(areas, axis), span_of(target, axis), alignment, i) is some(part) {
+    track_is_aligned(areas[i], axis, window, part, alignment, rival)
+  }
+}

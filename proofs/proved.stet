@@ -153,6 +153,38 @@ proof fn track_snaps(
   }
 }
 
+proof fn track_is_aligned(
+  area: Area,
+  axis: Axis,
+  window: Window,
+  part: Span,
+  alignment: Alignment,
+  rival: Int,
+) {
+  spec view = view_from(area, axis, window, part)
+  spec landed = track_of(area, axis).offset_for(window, part, alignment)
+
+  require view.line.allows(rival)
+
+  claim if view.shown(rival) >= view.shown(landed)
+      and (view.line.snaps_at(rival) or not view.line.snaps_at(landed)) {
+    view.is_as_close(landed, rival, alignment)
+  } by {
+    cases alignment
+  }
+
+  claim if alignment != :nearest and not view.line.snaps_at(landed) {
+    view.is_as_close(landed, rival, alignment)
+  }
+
+  claim if alignment == :nearest and landed != view.line.current() {
+    view.shown(landed) > view.shown(view.line.current())
+  }
+
+  snaps_alike(area, axis, rival)
+  snaps_alike(area, axis, landed)
+}
+
 // An opening leaves out nothing that some offsets in range would show.
 proof fn in_view_is_in_opening(
   areas: [Area],
