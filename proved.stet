@@ -305,3 +305,38 @@ pub proof fn each_area_is_aligned(
     track_is_aligned(areas[i], axis, window, part, alignment, rival)
   }
 }
+
+// The same from the user's side, with no openings. Take any other way for an area to show the whole
+// target, that doesn't give up a snap point. It moves the area no less than nearest mode does, and
+// brings the target no closer to the edge than start or end does.
+pub proof fn no_better_landing_is_missed(
+  areas: [Area],
+  target: Rect,
+  horizontal: Alignment,
+  vertical: Alignment,
+  axis: Axis,
+  i: Int,
+  other: [Point],
+) {
+  require 0 <= i < areas.size and other.size == areas.size
+
+  spec offsets = scroll_into_view(areas, target, horizontal, vertical).offsets
+  spec landed = along(offsets[i], axis)
+  spec rival = along(other[i], axis)
+  spec alignment = if axis == :x { horizontal } else { vertical }
+  spec line = line_of(areas[i], axis)
+
+  claim if also_shows_all(areas, offsets, other, axis, target, i)
+      and (line.snaps_at(rival) or not line.snaps_at(landed)) {
+    match alignment {
+      :nearest => (landed - line.current()).abs() <= (rival - line.current()).abs()
+      :start => landed >= rival  // A higher offset draws the target closer to the start.
+      :center => true            // Only an opening says where the middle is.
+      :end => landed <= rival
+    }
+  } by {
+    other_shows_the_part(areas, offsets, other, axis, target, i)
+    each_area_shows_the_most(areas, target, horizontal, vertical, axis, i, rival)
+    each_area_is_aligned(areas, target, horizontal, vertical, axis, i, rival)
+  }
+}
