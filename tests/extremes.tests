@@ -1,4 +1,6 @@
-import intoview { Alignment, Area, Extent, Insets, Point, Rect, scroll_into_view, with_offsets }
+import intoview {
+  Alignment, Area, Coordinate, Extent, Insets, Point, Rect, scroll_into_view, with_offsets,
+}
 
 const largest = 1 << 53
 
@@ -31,4 +33,28 @@ test "any layout at all settles in range" (
   }
 
   expect scroll_into_view(with_offsets(areas, outcome.offsets), target, x, y) == outcome
+}
+
+// Recursing over the areas would overflow the stack here, and a pass for each would take too long.
+test "a very deep chain is scrolled all the way out" {
+  area = Area {
+    frame: Rect { y: 50, width: 10, height: 10 },
+    content: Extent { width: 10, height: 100 },
+    snaps_y: [0, 50],
+  }
+
+  outcome = scroll_into_view(List.filled(200_000, area), area.frame)
+  expect outcome.offsets.count(offset => offset == Point { y: 50 }) == 200_000
+  expect outcome.visibility == :whole
+}
+
+test "the closest of a million snap points is found" {
+  area = Area {
+    frame: Rect { width: 100, height: 10 },
+    content: Extent { width: 7_000_000, height: 10 },
+    snaps_x: List.filled_by(1_000_000, i => Coordinate(7_000_000 - 7 * i)),
+  }
+
+  target = Rect { x: 3_500_005, width: 10, height: 10 }
+  expect scroll_into_view([area], target, :start).offsets == [Point { x: 3_500_000 }]
 }
