@@ -336,7 +336,6 @@ pub proof fn no_better_landing_is_missed(
     }
   } by {
     other_shows_the_part(areas, offsets, other, axis, target, i)
-    each_area_shows_the_most(areas, target, horizontal, vertical, axis, i, rival)
     each_area_is_aligned(areas, target, horizontal, vertical, axis, i, rival)
   }
 }

@@ -97,6 +97,8 @@ pub proof fn stays(tracks: [Track], target: Span, i: Int) {
 
   if i < tracks.size {
     seen_is_reachable(tracks, tracks, target, target.size(), i + 1)
+
+    // What is seen is within reach, so this track already has the target in its window.
     prove offset_at(tracks, target, :nearest, i) == tracks[i].offset
     stays(tracks, target, i + 1)
   }
