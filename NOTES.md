@@ -31,6 +31,8 @@
   one that only touches the edge is hidden.
 - A snap point that's out of range stands for that end of the range.
 - Snapping has no distance limit. Of two snap points that are equally close, the lower offset wins.
-- A center that falls between two offsets takes the lower one.
+- A center that falls between two offsets takes the lower one, and snap points are measured from that.
+- In nearest mode, an overscrolled area that shows the target once it's pulled into range stays at that
+  end, even if it isn't a snap point.
 - With no areas, there's nothing to scroll, and the target is fully visible.
 - `visibility` measures an overscrolled area where it is, without pulling it into range.

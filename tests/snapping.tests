@@ -21,6 +21,15 @@ test "a tie goes to the lower offset, in either order" {
   expect scrolled_x([snapping([220, 200])], hit, :center) == [200]
 }
 
+test "a center is rounded down before the closest snap point is chosen" {
+  // The exact center is at 210.5.
+  expect scrolled_x([snapping([200, 220])], card(250, 21), :center) == [200]
+}
+
+test "nearest doesn't snap an overscrolled area that shows the target once it's pulled in" {
+  expect scrolled_x([snapping([390], offset: 430)], card(450, 20)) == [400]
+}
+
 test "a snap point that would cut the target is passed over for a farther one" {
   expect scrolled_x([snapping([251, 170])], hit, :start) == [170]
   expect scrolled_x([snapping([169, 250])], hit, :end) == [250]
