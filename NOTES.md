@@ -9,7 +9,13 @@
   that it does. So an area counts as covered any part of itself that the areas around it could
   never scroll into view, such as the foot of a panel under the keyboard of a page that can't scroll.
 - **What does a snap point have to show of a target that can't be shown whole?** We ask for as much
-  as the area could show without snapping, though it may be a different part.
+  as the area could show without snapping, though it may be a different part. That's measured in the
+  area itself, and not on the screen. So if a panel could show all 80 of a target, it passes over a
+  snap point that shows 60, even when the area around it only has room for 50. If rule 6 means what
+  ends up on the screen, it should snap there.
+- **Should an inner area give way, so that an outer one can snap or move less?** We take it that it
+  shouldn't, since the spec works outward. Each area does its best with the inner ones where they
+  landed.
 
 ## Rules that must always hold
 1. No area is ever scrolled past either end of its range.
@@ -20,6 +26,10 @@
 5. What's reported as visible is just what I can see.
 6. An area that scrolls to show the target lands on a snap point, unless each of them would hide
    more of it.
+7. Start, center and end put the target as near to that place as the range and snap points allow, and
+   nearest moves each area as little as they allow.
+8. Nearest on one axis leaves that axis alone if the target is in view along it, whatever the other
+   axis does.
 
 ## Other rules
 - The two axes are worked out separately. A target that can't be shown across is still scrolled to

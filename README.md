@@ -67,22 +67,49 @@ An area also counts as covered any part of itself that the outer areas could nev
 So a panel lifts the target above the keyboard of a page that can't scroll.
 
 ## What's proved
-These hold for every chain of areas. All but the first and the last two are in proved.stet.
+These hold of the public calls, for every chain of areas. The first two are in intoview.stet, and the
+rest are in proved.stet.
+- `scroll_into_view` always returns, and never panics.
 - Every new offset is within its area's range.
-- With `:nearest` on both axes, a target that's already fully visible moves nothing, provided that
-  the offsets were in range.
+- With `:nearest` on both axes, a target that's already fully visible moves nothing. With `:nearest` on
+  one, a target that's in view along that axis moves nothing along it, whatever the other axis does.
+  Both suppose that the offsets were in range.
 - Asking again, in any alignment, gives the same offsets.
 - No other offsets in range would show a wider or a taller part of the target. So no snap point hides
   a target that could be shown.
 - A piece of the target is reported as visible exactly when every area draws it clear of its covers.
-- For one axis of one area: if it shows any of the target, and a snap point would show as much, it
-  ends on a snap point, unless nearest mode leaves it where it was.
-- `scroll_into_view` always returns, and never panics.
+
+The next rules hold for each area of the chain, on each axis, and together they leave it just one
+offset. An area's *opening* is what's uncovered and could be scrolled into view by the outer areas, and
+its *part* is what the inner areas show of the target through theirs. meaning.stet defines those
+without any of the package's code.
+- It shows as much of its part in its opening as any offset would, or else comes as near as it can.
+  With no part or no opening, it's only pulled into range.
+- If one of its snap points would show as much, it lands on a snap point, unless nearest mode leaves it
+  where it was.
+- Of the snap points that show as much, it takes the closest to what the alignment asks for, and the
+  lower one of a tie.
+- If it doesn't land on a snap point, `:start`, `:center` and `:end` put the part at that place in the
+  opening, or as close as the range allows.
+- `:nearest` only moves to show more or to come nearer, and then as little as the rules above allow.
+
+Two more don't depend on openings. Leave the inner areas where they landed, and take any offsets in
+range for the rest that show the whole target along an axis.
+- If they put this area on a snap point, then it lands on one too, unless nearest mode leaves it alone.
+- Unless they give up a snap point, they move it no less than `:nearest` does, and bring the target no
+  closer to the edge than `:start` or `:end` does.
+
+**Where the proofs stop.** Snapping and least movement are proved area by area, from the inside out.
+They aren't promised of the chain as a whole: other offsets may move less in total, or let more areas
+snap. See the open questions in NOTES.md.
 
 ## What's only tested
-Where each alignment puts the target, which snap point that leads to, that each area gets its own
-snap points for each axis, and that `:nearest` on just one axis leaves that axis alone. The tests
-compare the package with a search of every offset in small random layouts, and have worked examples.
+That both alignments default to `:nearest`, that a chain of 200,000 areas or a million snap points is
+handled within a test's time limit, and the demo. Nothing is proved about time or memory.
 
+The tests also check the proved rules another way, with worked examples and against a search of every
+offset in small random chains. That search checks the exact offsets of up to four areas.
+
+## What's checked at run time
 `with_offsets` panics if it's given the wrong number of offsets, and so does building a value that's
 out of range, such as a negative size.
