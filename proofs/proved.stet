@@ -235,3 +235,17 @@ proof fn other_shows_the_part(
     in_view_is_in_opening(areas, other, axis, stretch_of(target, axis), i, part)
   }
 }
+
+// The rules that use `also_shows_all` would say nothing if it never held, and generated layouts
+// seldom meet it. Here it holds of a page's snap point, with a panel that stays at 200.
+pub proof fn another_way_can_exist() {
+  spec content = intoview.Extent { width: 100, height: 1000 }
+  spec panel = Area { frame: Rect { y: 600, width: 100, height: 50 }, content }
+  spec page = Area { frame: Rect { width: 100, height: 100 }, content, snaps_y: [570] }
+  spec areas = [panel, page]
+  spec offsets = [Point { y: 200 }, Point { y: 600 }]
+  spec other = [Point { y: 200 }, Point { y: 570 }]
+
+  claim also_shows_all(areas, offsets, other, :y, Rect { y: 200, width: 100, height: 20 }, 1)
+    and line_of(page, :y).snaps_at(570)
+}
