@@ -33,7 +33,19 @@ spec fn drawn_at(at: Int, offset: Int, spare_room: Int, is_reversed: Bool) -> In
 }
 
 spec fn fits_between(at: Int, size: Int, low: Int, high: Int) -> Bool {
-  low < high and low <= at and at + size <= high
+  low <= at and at + size <= high
+}
+
+// It takes a whole unit of the screen to see anything. So a caret, which has no width or no height,
+// can be seen only if the unit on one side of it is.
+spec fn can_be_seen(areas: [Area], rect: Rect) -> Bool {
+  (width, height) = (max(rect.width, 1), max(rect.height, 1))
+  (left, top) = (rect.x + rect.width - width, rect.y + rect.height - height)
+
+  is_seen(areas, 0, rect.x, rect.y, width, height)
+    or is_seen(areas, 0, left, rect.y, width, height)
+    or is_seen(areas, 0, rect.x, top, width, height)
+    or is_seen(areas, 0, left, top, width, height)
 }
 
 // A piece has some width and height, unless the rectangle that it's from has none.
@@ -50,18 +62,22 @@ spec fn is_piece_of(piece: Rect, rect: Rect) -> Bool {
 pub proof fn visibility_is_true(areas: [Area], target: Rect, piece: Rect) {
   require is_piece_of(piece, target)
 
-  claim is_seen(areas, 0, piece.x, piece.y, piece.width, piece.height)
-    == match visibility(areas, target) {
-      :hidden => false
-      :partial(part) => is_piece_of(piece, part)
-      :whole => true
-    }
+  claim can_be_seen(areas, piece) == match visibility(areas, target) {
+    :hidden => false
+    :partial(part) => is_piece_of(piece, part)
+    :whole => true
+  }
 
   claim if visibility(areas, target) is :partial(part) {
     is_piece_of(part, target) and part != target
   }
 
-  seen_on_both_axes(areas, 0, piece.x, piece.y, piece.width, piece.height)
+  (width, height) = (max(piece.width, 1), max(piece.height, 1))
+  (left, top) = (piece.x + piece.width - width, piece.y + piece.height - height)
+  seen_on_both_axes(areas, 0, piece.x, piece.y, width, height)
+  seen_on_both_axes(areas, 0, left, piece.y, width, height)
+  seen_on_both_axes(areas, 0, piece.x, top, width, height)
+  seen_on_both_axes(areas, 0, left, top, width, height)
 }
 
 spec fn holds(seen: Span?, at: Int, size: Int) -> Bool {
@@ -69,7 +85,7 @@ spec fn holds(seen: Span?, at: Int, size: Int) -> Bool {
 }
 
 proof fn seen_on_both_axes(areas: [Area], i: Int, x: Int, y: Int, width: Int, height: Int) {
-  require 0 <= i <= areas.size and width >= 0 and height >= 0
+  require 0 <= i <= areas.size and width > 0 and height > 0
   require holds(span.everywhere, x, width) and holds(span.everywhere, y, height)
   decreases areas.size - i
 

@@ -86,19 +86,23 @@ fn Line.drawn_at(self, offset: Int, at: Int) -> Int {
   if @is_reversed { @viewport - (@content - at) + offset } else { at - offset }
 }
 
-// The units of the target that can be seen. A caret counts as one unit, with no size.
-fn seen_units(lines: [Line], offsets: [Int], goal: Goal) -> List<Int> {
-  unit = min(goal.size, 1)
-  List.filled_by(max(goal.size, 1), i => goal.at + i).filter(start => {
-    var at = start
-    for i, line in lines {
-      at = line.drawn_at(offsets[i], at)
-      if line.viewport - line.covered_high <= line.covered_low { return false }
-      if at < line.low_edge() or at + unit > line.high_edge() { return false }
-      at += line.position
-    }
+// Says whether the unit of content that begins at `start` is on the screen.
+fn is_unit_seen(lines: [Line], offsets: [Int], start: Int) -> Bool {
+  var at = start
+  for i, line in lines {
+    at = line.drawn_at(offsets[i], at)
+    if at < line.low_edge() or at >= line.high_edge() { return false }
+    at += line.position
+  }
 
-    true
+  true
+}
+
+// The units of the target that can be seen. A caret counts as one, if a unit beside it is seen.
+fn seen_units(lines: [Line], offsets: [Int], goal: Goal) -> List<Int> {
+  List.filled_by(max(goal.size, 1), i => goal.at + i).filter(start => {
+    is_unit_seen(lines, offsets, start)
+      or (goal.size == 0 and is_unit_seen(lines, offsets, start - 1))
   })
 }
 
@@ -204,13 +208,13 @@ test "one area picks the offset that a search picks" (seed: u32) {
 // Returns the first line, less each unit of its viewport that no offsets of the others would show.
 // It's none if that leaves nothing.
 fn reachable_part(lines: [Line], goal: Goal) -> Line? {
-  (line, unit) = (lines[0], min(goal.size, 1))
+  line = lines[0]
   chain = [Line { ..line, content: line.viewport }] + lines[1..]
   open = List
-    .filled_by(line.viewport + 1, at => Int(at))
-    .filter(at => most_units(chain, [], Goal { ..goal, at, size: unit }) > 0)
+    .filled_by(line.viewport, at => Int(at))
+    .filter(at => most_units(chain, [], Goal { ..goal, at, size: 1 }) > 0)
 
-  (low, high) = (try open.first(), unit + try open.last())
+  (low, high) = (try open.first(), 1 + try open.last())
   Line { ..line, lost_low: low - line.low_edge(), lost_high: line.high_edge() - high }
 }
 
@@ -220,6 +224,12 @@ fn expected_offsets(lines: [Line], target: Goal) -> List<Int> {
   for i in 0..lines.size {
     line = reachable_part(lines[i..], goal) else break
     offsets[i] = expected_offset(line, goal) else closer_end(line, goal)
+    if goal.size == 0 {
+      // If this area only shows one side of a caret, then the outer ones have to show that side.
+      sides = seen_units([line], [offsets[i]], Goal { ..goal, at: goal.at - 1, size: 2 })
+      if sides is [side] { goal = Goal { ..goal, at: side, size: 1 } }
+    }
+
     units = seen_units([line], [offsets[i]], goal)
     first = units.first() else break
     at = line.position + line.drawn_at(offsets[i], first)
