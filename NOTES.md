@@ -37,8 +37,11 @@
 - An area that can't show any of the target scrolls as near to it as it can, and the areas outside it
   stay where they are on that axis.
 - An area that's all covered, or that can never be scrolled into view, stays where it is on that axis.
-- A target with no width or height, such as a caret, is visible on the very edge of an area. A larger
-  one that only touches the edge is hidden.
+- A target with no width or height, such as a caret, is visible if the unit on one side of it is. So
+  it's visible on the very edge of an area, but not if none of that area shows. A larger target that
+  only touches the edge is hidden.
+- If a caret lands on the edge of an area, the outer areas scroll to show the unit just inside that
+  edge, and align that unit.
 - A snap point that's out of range stands for that end of the range.
 - Snapping has no distance limit. Of two snap points that are equally close, the lower offset wins.
 - A center that falls between two offsets takes the lower one, and snap points are measured from that.

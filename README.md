@@ -78,11 +78,12 @@ rest are in proved.stet.
 - No other offsets in range would show a wider or a taller part of the target. So no snap point hides
   a target that could be shown.
 - A piece of the target is reported as visible exactly when every area draws it clear of its covers.
+  For a caret, which has no width or no height, they have to draw the unit on one side of it.
 
 The next rules hold for each area of the chain, on each axis, and together they leave it just one
 offset. An area's *opening* is what's uncovered and could be scrolled into view by the outer areas, and
-its *part* is what the inner areas show of the target through theirs. meaning.stet defines those
-without any of the package's code.
+its *part* is what the inner areas show of the target through theirs. For a caret on the edge of
+one, it's the unit just inside that edge. meaning.stet defines those without any of the package's code.
 - It shows as much of its part in its opening as any offset would, or else comes as near as it can.
   With no part or no opening, it's only pulled into range.
 - If one of its snap points would show as much, it lands on a snap point, unless nearest mode leaves it

@@ -25,7 +25,7 @@ pub fn scroll(tracks: [Track], target: Span, alignment: Alignment) -> List<Lengt
   claim every i in 0..tracks.size { result[i] <= tracks[i].max_offset() }
   claim every i in 0..tracks.size { result[i] == offset_at(tracks, target, alignment, i) }
 
-  windows = usable_windows(tracks, target)
+  windows = usable_windows(tracks)
   var offsets = List<Length>(), carried: Span? = target
   for i, track in tracks {
     invariant offsets.size == i
@@ -43,27 +43,20 @@ pub fn scroll(tracks: [Track], target: Span, alignment: Alignment) -> List<Lengt
 
 // Returns the part of each track's viewport that the tracks outside it could scroll into view.
 // Aiming for the whole viewport could leave the target where they can't follow.
-fn usable_windows(tracks: [Track], target: Span) -> List<Window?> {
+fn usable_windows(tracks: [Track]) -> List<Window?> {
   claim result.size == tracks.size
-  claim every i in 0..tracks.size { result[i] == window_at(tracks, target, i) }
+  claim every i in 0..tracks.size { result[i] == window_at(tracks, i) }
 
   var windows = List<Window?>.filled(tracks.size, none), reach: Span? = everywhere
   for i, track in reverse tracks {
-    invariant windows.size == tracks.size and reach == reach_from(tracks, target, i)
+    invariant windows.size == tracks.size and reach == reach_from(tracks, i)
 
-    window = usable_window(track, reach, target)
+    window = if reach is some(outer) { track.window(outer) } else { none }
     windows[i] = window
     reach = window.map(opening => track.reach(opening))
   }
 
   windows
-}
-
-fn usable_window(track: Track, outer_reach: Span?, target: Span) -> Window? {
-  window = try track.window(try outer_reach)
-
-  // Only a caret can show in a window that has no size.
-  if window.low < window.high or target.size() == 0 { window } else { none }
 }
 
 data Step { offset: Length, carried: Span? }
@@ -89,15 +82,15 @@ pub spec fn seen_from(tracks: [Track], i: Int) -> Span? {
 }
 
 // The content of track i that scrolling could bring into view.
-spec fn reach_from(tracks: [Track], target: Span, i: Int) -> Span? {
+spec fn reach_from(tracks: [Track], i: Int) -> Span? {
   decreases tracks.size - i
 
   track = tracks.get(i) else return everywhere
-  track.reach(try usable_window(track, reach_from(tracks, target, i + 1), target))
+  track.reach(try track.window(try reach_from(tracks, i + 1)))
 }
 
-pub spec fn window_at(tracks: [Track], target: Span, i: Int) -> Window? {
-  usable_window(try tracks.get(i), reach_from(tracks, target, i + 1), target)
+pub spec fn window_at(tracks: [Track], i: Int) -> Window? {
+  (try tracks.get(i)).window(try reach_from(tracks, i + 1))
 }
 
 // The part of the target that arrives at track i.
@@ -106,11 +99,11 @@ pub spec fn carried_to(tracks: [Track], target: Span, alignment: Alignment, i: I
 
   inner = tracks.get(i - 1) else return target
   carried = carried_to(tracks, target, alignment, i - 1)
-  step_outward(inner, window_at(tracks, target, i - 1), carried, alignment).carried
+  step_outward(inner, window_at(tracks, i - 1), carried, alignment).carried
 }
 
 pub spec fn offset_at(tracks: [Track], target: Span, alignment: Alignment, i: Int) -> Int {
   track = tracks.get(i) else return 0
   carried = carried_to(tracks, target, alignment, i)
-  step_outward(track, window_at(tracks, target, i), carried, alignment).offset
+  step_outward(track, window_at(tracks, i), carried, alignment).offset
 }

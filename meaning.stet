@@ -27,6 +27,18 @@ pub spec fn Stretch.holds(self, other: Stretch) -> Bool {
   @low <= other.low and other.high <= @high
 }
 
+pub type Side = before | after
+
+// The units of the screen that a stretch is drawn on. A caret has none of its own, so it needs one
+// that's beside it.
+pub spec fn Stretch.units(self, side: Side) -> Stretch {
+  if @low < @high { return self }
+  match side {
+    :before => Stretch { low: @low - 1, high: @low }
+    :after => Stretch { low: @low, high: @low + 1 }
+  }
+}
+
 // One axis of an area.
 pub spec data Line {
   position: Int,
@@ -84,6 +96,12 @@ pub spec fn are_allowed(areas: [Area], offsets: [Point], axis: Axis) -> Bool {
 // Says that some offsets draw a stretch of area i's content clear of the covers of that area, and
 // of each one outside it. The other axis may still hide it.
 pub spec fn is_in_view(areas: [Area], offsets: [Point], axis: Axis, i: Int, part: Stretch) -> Bool {
+  is_clear(areas, offsets, axis, i, part.units(:before))
+    or is_clear(areas, offsets, axis, i, part.units(:after))
+}
+
+// The same for a stretch that has some size.
+pub spec fn is_clear(areas: [Area], offsets: [Point], axis: Axis, i: Int, part: Stretch) -> Bool {
   decreases areas.size - i
 
   area = areas.get(i) else return true
@@ -91,9 +109,7 @@ pub spec fn is_in_view(areas: [Area], offsets: [Point], axis: Axis, i: Int, part
   line = line_of(area, axis)
   drawn = part.moved(line.shift(along(offset, axis)))
 
-  line.uncovered.low < line.uncovered.high
-    and line.uncovered.holds(drawn)
-    and is_in_view(areas, offsets, axis, i + 1, drawn.moved(line.position))
+  line.uncovered.holds(drawn) and is_clear(areas, offsets, axis, i + 1, drawn.moved(line.position))
 }
 
 // Says that `other` is another way for area i to show the whole target along an axis: the areas
@@ -118,15 +134,23 @@ pub spec fn Stretch.overlap(self, other: Stretch) -> Int {
   min(@high, other.high) - max(@low, other.low)
 }
 
-// What two stretches have in common. A single point only counts if the target is a caret.
-spec fn Stretch.cut_to(self, other: Stretch, target: Stretch) -> Stretch? {
-  if @overlap(other) < min(target.high - target.low, 1) { return none }
+// What two stretches have in common, if that's at least a unit.
+spec fn Stretch.cut_to(self, other: Stretch) -> Stretch? {
+  if @overlap(other) < 1 { return none }
   Stretch { low: max(@low, other.low), high: min(@high, other.high) }
+}
+
+// What an opening shows of a stretch. If it only shows one side of a caret, then that side's unit
+// stands for the caret from there on.
+spec fn Stretch.through(self, opening: Stretch) -> Stretch? {
+  (before, after) = (@units(:before).cut_to(opening), @units(:after).cut_to(opening))
+  if @low == @high and before is not none and after is not none { return self }
+  before else after
 }
 
 // An area's opening is the part of its frame that's uncovered, and that the areas outside it could
 // scroll into view.
-pub spec fn opening_of(areas: [Area], axis: Axis, target: Stretch, i: Int) -> Stretch? {
+pub spec fn opening_of(areas: [Area], axis: Axis, i: Int) -> Stretch? {
   decreases areas.size - i
 
   line = line_of(try areas.get(i), axis)
@@ -134,14 +158,14 @@ pub spec fn opening_of(areas: [Area], axis: Axis, target: Stretch, i: Int) -> St
   if i + 1 == areas.size { return line.uncovered }
 
   outer = line_of(areas[i + 1], axis)
-  outer_opening = try opening_of(areas, axis, target, i + 1)
+  outer_opening = try opening_of(areas, axis, i + 1)
   (first, last) = (outer.shift(0), outer.shift(outer.last_offset()))
   reach = Stretch {
     low: outer_opening.low - max(first, last),
     high: outer_opening.high - min(first, last),
   }
 
-  line.uncovered.cut_to(reach.moved(-line.position), target)
+  line.uncovered.cut_to(reach.moved(-line.position))
 }
 
 // The part of the target that some offsets show through the openings inside area i, as a stretch of
@@ -159,7 +183,7 @@ pub spec fn part_in(
   inner = line_of(try areas.get(i - 1), axis)
   part = try part_in(areas, offsets, axis, target, i - 1)
   drawn = part.moved(inner.shift(along(try offsets.get(i - 1), axis)))
-  shown = try drawn.cut_to(try opening_of(areas, axis, target, i - 1), target)
+  shown = try drawn.through(try opening_of(areas, axis, i - 1))
   shown.moved(inner.position)
 }
 
@@ -171,7 +195,7 @@ pub spec data View { line: Line, opening: Stretch, part: Stretch }
 pub spec fn view_of(areas: [Area], offsets: [Point], axis: Axis, target: Rect, i: Int) -> View? {
   View {
     line: line_of(try areas.get(i), axis),
-    opening: try opening_of(areas, axis, stretch_of(target, axis), i),
+    opening: try opening_of(areas, axis, i),
     part: try part_in(areas, offsets, axis, stretch_of(target, axis), i),
   }
 }

@@ -7,8 +7,8 @@ import ./intoview {
   x_track, y_span, y_track,
 }
 import ./meaning {
-  Axis, Stretch, View, along, also_shows_all, are_allowed, is_in_view, line_of, opening_of, part_in,
-  stretch_of, view_of,
+  Axis, Stretch, View, along, also_shows_all, are_allowed, is_clear, is_in_view, line_of,
+  opening_of, part_in, stretch_of, view_of,
 }
 import ./span { Span }
 import ./track { Track, Window }
@@ -154,7 +154,8 @@ pub proof fn nearest_leaves_its_axis_alone(
 
   claim every i in 0..areas.size { along(after[i], axis) == along(before[i], axis) }
 
-  in_view_is_seen(areas, before, axis, 0, stretch_of(target, axis))
+  units = clear_units(areas, before, axis, 0, stretch_of(target, axis))
+  clear_is_seen(areas, before, axis, 0, units)
   chain.stays(tracks_of(areas, axis), span_of(target, axis), 0)
 }
 
@@ -246,7 +247,7 @@ pub proof fn each_area_snaps(
   }
 
   lands_as_its_track(areas, target, horizontal, vertical, axis, i)
-  if window_at(tracks_of(areas, axis), span_of(target, axis), i) is some(window)
+  if window_at(tracks_of(areas, axis), i) is some(window)
       and carried_to(tracks_of(areas, axis), span_of(target, axis), alignment, i) is some(part) {
     track_snaps(areas[i], axis, window, part, alignment, snap)
   }
@@ -316,7 +317,7 @@ pub proof fn each_area_is_aligned(
   }
 
   lands_as_its_track(areas, target, horizontal, vertical, axis, i)
-  if window_at(tracks_of(areas, axis), span_of(target, axis), i) is some(window)
+  if window_at(tracks_of(areas, axis), i) is some(window)
       and carried_to(tracks_of(areas, axis), span_of(target, axis), alignment, i) is some(part) {
     track_is_aligned(areas[i], axis, window, part, alignment, rival)
   }

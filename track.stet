@@ -28,15 +28,15 @@ fn Track.origin(self, offset: Coordinate) -> Int {
   if @is_reversed { @content - @viewport - offset } else { offset }
 }
 
-// A part of a viewport that content can show through, measured from the viewport's low edge.
-pub data Window { low: Length, high: Length } where low <= high
+// A part of a viewport that content can show through, measured from the viewport's low edge. It
+// always has some size, since not even a caret shows through less.
+pub data Window { low: Length, high: Length } where low < high
 
 // Returns the part of the viewport that's uncovered, and lies in a span of the outer content.
 pub fn Track.window(self, outer: Span) -> Window? {
-  if @covered_low + @covered_high >= @viewport { return none }
   low = max(@covered_low, outer.low - @position)
   high = min(@viewport - @covered_high, outer.high - @position)
-  if low <= high { Window { low, high } } else { none }
+  if low < high { Window { low, high } } else { none }
 }
 
 // Returns the content that's in a window at a given offset.
@@ -53,11 +53,13 @@ pub fn Track.reach(self, window: Window) -> Span {
 }
 
 // Returns the part of a target that a window shows at a given offset, as a span of the outer
-// content.
+// content. A caret on the window's edge takes along the unit beside it, or the outer tracks could
+// stop at that edge and show none of the window.
 pub fn Track.carry(self, window: Window, offset: Coordinate, target: Span) -> Span? {
-  part = try target.part_in(@content_in(window, offset))
+  shown = @content_in(window, offset)
+  part = try target.part_in(shown)
   shift = @position - @origin(offset)
-  Span { low: part.low + shift, high: part.high + shift }
+  Span { low: min(part.low, shown.high - 1) + shift, high: max(part.high, shown.low + 1) + shift }
 }
 
 // Returns the offsets that line a target up with the start of a window, and with its end. They may

@@ -19,13 +19,13 @@ pub spec fn is_scrolled(
   }
 }
 
-proof fn reach_ignores_offsets(tracks: [Track], other: [Track], target: Span, i: Int) {
+proof fn reach_ignores_offsets(tracks: [Track], other: [Track], i: Int) {
   require is_same_layout(tracks, other) and 0 <= i <= tracks.size
   decreases tracks.size - i
 
-  claim reach_from(other, target, i) == reach_from(tracks, target, i)
+  claim reach_from(other, i) == reach_from(tracks, i)
 
-  if i < tracks.size { reach_ignores_offsets(tracks, other, target, i + 1) }
+  if i < tracks.size { reach_ignores_offsets(tracks, other, i + 1) }
 }
 
 proof fn step_settles(
@@ -57,9 +57,9 @@ pub proof fn settles(
     == carried_to(tracks, target, alignment, i + 1)
 
   if i > 0 { settles(tracks, scrolled, target, alignment, i - 1) }
-  reach_ignores_offsets(tracks, scrolled, target, i + 1)
+  reach_ignores_offsets(tracks, scrolled, i + 1)
   carried = carried_to(tracks, target, alignment, i)
-  step_settles(tracks[i], scrolled[i], window_at(tracks, target, i), carried, alignment)
+  step_settles(tracks[i], scrolled[i], window_at(tracks, i), carried, alignment)
 }
 
 pub spec fn are_in_range(tracks: [Track]) -> Bool {
@@ -70,41 +70,38 @@ pub spec fn contains(outer: Span?, inner: Span?) -> Bool {
   outer is some(a) and inner is some(b) and a.low <= b.low and b.high <= a.high
 }
 
-// Says that a span is large enough to show `size` of the target.
-pub spec fn has_room(span: Span?, target: Span, size: Int) -> Bool {
-  span is some(it) and it.size() >= size and (size > 0 or (size == 0 and target.size() == 0))
+// Says that a window shows at least `size` of a part of the target.
+pub spec fn shows(window: Span?, part: Span?, size: Int) -> Bool {
+  window is some(a) and part is some(b) and b.part_in(a) is some(shown) and shown.size() >= size
 }
 
 // Whatever some offsets in range can show is within reach.
-proof fn seen_is_reachable(tracks: [Track], other: [Track], target: Span, size: Int, i: Int) {
+proof fn seen_is_reachable(tracks: [Track], other: [Track], i: Int) {
   require is_same_layout(tracks, other) and are_in_range(other) and 0 <= i <= tracks.size
-  require has_room(seen_from(other, i), target, size)
+  require seen_from(other, i) is not none
   decreases tracks.size - i
 
-  claim contains(reach_from(tracks, target, i), seen_from(other, i))
+  claim contains(reach_from(tracks, i), seen_from(other, i))
 
-  if i < tracks.size { seen_is_reachable(tracks, other, target, size, i + 1) }
+  if i < tracks.size { seen_is_reachable(tracks, other, i + 1) }
 }
 
 // If what arrives at track i is all in view, then nearest mode moves nothing from there outward.
 pub proof fn stays(tracks: [Track], target: Span, i: Int) {
   require are_in_range(tracks) and 0 <= i <= tracks.size
   require contains(seen_from(tracks, i), carried_to(tracks, target, :nearest, i))
-  require has_room(carried_to(tracks, target, :nearest, i), target, target.size())
   decreases tracks.size - i
 
   claim every j in i..tracks.size { offset_at(tracks, target, :nearest, j) == tracks[j].offset }
 
   if i < tracks.size {
-    seen_is_reachable(tracks, tracks, target, target.size(), i + 1)
+    seen_is_reachable(tracks, tracks, i + 1)
 
     // What is seen is within reach, so this track already has the target in its window.
     prove offset_at(tracks, target, :nearest, i) == tracks[i].offset
     stays(tracks, target, i + 1)
   }
 }
-
-spec fn common(a: Span?, b: Span?) -> Span? { (try a).overlap(try b) }
 
 // If other offsets show `size` of the target, then the ones that `scroll` picks do too. It's enough
 // that so much of what arrives at a track is within its reach, since what it then carries outward
@@ -122,18 +119,17 @@ proof fn keeps_size(
 
   require is_scrolled(tracks, scrolled, target, alignment) and 0 <= i <= tracks.size
   require is_same_layout(tracks, other) and are_in_range(other)
-  require has_room(seen_from(other, i), target, size)
-  require has_room(common(carried, reach_from(tracks, target, i)), target, size)
-  require if target.size() == 0 { carried is some(caret) and caret.size() == 0 }
+  require seen_from(other, i) is some(seen) and seen.size() >= size
+  require shows(reach_from(tracks, i), carried, size)
   decreases tracks.size - i
 
-  claim has_room(common(carried, seen_from(scrolled, i)), target, size)
+  claim shows(seen_from(scrolled, i), carried, size)
 
   if i < tracks.size {
-    seen_is_reachable(tracks, other, target, size, i + 1)
-    prove window_at(tracks, target, i) is some(window) and window.high - window.low >= size
-    prove has_room(carried_to(tracks, target, alignment, i + 1), target, size)
-    prove contains(reach_from(tracks, target, i + 1), carried_to(tracks, target, alignment, i + 1))
+    seen_is_reachable(tracks, other, i + 1)
+    prove window_at(tracks, i) is some(window) and window.high - window.low >= size
+    prove carried_to(tracks, target, alignment, i + 1) is some(part) and part.size() >= size
+    prove contains(reach_from(tracks, i + 1), carried_to(tracks, target, alignment, i + 1))
     keeps_size(tracks, scrolled, other, target, alignment, size, i + 1)
   }
 }
@@ -153,7 +149,7 @@ pub proof fn shows_the_most(
   }
 
   if visible_part(other, target) is some(rival) {
-    seen_is_reachable(tracks, other, target, rival.size(), 0)
+    seen_is_reachable(tracks, other, 0)
     keeps_size(tracks, scrolled, other, target, alignment, rival.size(), 0)
   }
 }

@@ -16,10 +16,16 @@ spec fn span_of(rect: Rect, axis: Axis) -> Span {
   if axis == :x { x_span(rect) } else { y_span(rect) }
 }
 
-proof fn in_view_is_seen(areas: [Area], offsets: [Point], axis: Axis, i: Int, part: Stretch) {
+// The units that show, of a stretch that's in view.
+spec fn clear_units(areas: [Area], offsets: [Point], axis: Axis, i: Int, part: Stretch) -> Stretch {
+  before = part.units(:before)
+  if is_clear(areas, offsets, axis, i, before) { before } else { part.units(:after) }
+}
+
+proof fn clear_is_seen(areas: [Area], offsets: [Point], axis: Axis, i: Int, part: Stretch) {
   require offsets == areas.map(area => area.offset) and 0 <= i <= areas.size
-  require part.low <= part.high and holds(span.everywhere, part.low, part.high - part.low)
-  require is_in_view(areas, offsets, axis, i, part)
+  require part.low < part.high and holds(span.everywhere, part.low, part.high - part.low)
+  require is_clear(areas, offsets, axis, i, part)
   decreases areas.size - i
 
   claim holds(seen_from(tracks_of(areas, axis), i), part.low, part.high - part.low)
@@ -27,7 +33,7 @@ proof fn in_view_is_seen(areas: [Area], offsets: [Point], axis: Axis, i: Int, pa
   if i < areas.size {
     line = line_of(areas[i], axis)
     drawn = part.moved(line.shift(along(offsets[i], axis)))
-    in_view_is_seen(areas, offsets, axis, i + 1, drawn.moved(line.position))
+    clear_is_seen(areas, offsets, axis, i + 1, drawn.moved(line.position))
   }
 }
 
@@ -39,16 +45,13 @@ spec fn is_same_span(part: Stretch?, carried: Span?) -> Bool {
   part == carried.map(it => Stretch { low: it.low, high: it.high })
 }
 
-proof fn opening_is_window(areas: [Area], axis: Axis, target: Rect, i: Int) {
+proof fn opening_is_window(areas: [Area], axis: Axis, i: Int) {
   require 0 <= i < areas.size
   decreases areas.size - i
 
-  claim is_same_window(
-    opening_of(areas, axis, stretch_of(target, axis), i),
-    window_at(tracks_of(areas, axis), span_of(target, axis), i),
-  )
+  claim is_same_window(opening_of(areas, axis, i), window_at(tracks_of(areas, axis), i))
 
-  if i + 1 < areas.size { opening_is_window(areas, axis, target, i + 1) }
+  if i + 1 < areas.size { opening_is_window(areas, axis, i + 1) }
 }
 
 // Says that some offsets are the ones that the code picks on one axis.
@@ -79,11 +82,10 @@ proof fn part_is_carried(
   decreases i
 
   claim is_same_span(part_in(areas, offsets, axis, stretch_of(target, axis), i), carried)
-  claim if carried is some(part) { (part.size() == 0) == (span_of(target, axis).size() == 0) }
 
   if i > 0 {
     part_is_carried(areas, offsets, axis, target, alignment, i - 1)
-    opening_is_window(areas, axis, target, i - 1)
+    opening_is_window(areas, axis, i - 1)
   }
 }
 
@@ -111,7 +113,7 @@ proof fn lands_as_its_track(
   spec alignment = if axis == :x { horizontal } else { vertical }
   spec tracks = tracks_of(areas, axis)
 
-  claim if window_at(tracks, span_of(target, axis), i) is some(window)
+  claim if window_at(tracks, i) is some(window)
       and carried_to(tracks, span_of(target, axis), alignment, i) is some(part) {
     view_of(areas, offsets, axis, target, i) == view_from(areas[i], axis, window, part)
       and along(offsets[i], axis) == track_of(areas[i], axis).offset_for(window, part, alignment)
@@ -120,7 +122,7 @@ proof fn lands_as_its_track(
       and along(offsets[i], axis) == line_of(areas[i], axis).current()
   }
 
-  opening_is_window(areas, axis, target, i)
+  opening_is_window(areas, axis, i)
   part_is_carried(areas, offsets, axis, target, alignment, i)
 }
 
@@ -186,26 +188,18 @@ proof fn track_is_aligned(
 }
 
 // An opening leaves out nothing that some offsets in range would show.
-proof fn in_view_is_in_opening(
-  areas: [Area],
-  other: [Point],
-  axis: Axis,
-  target: Stretch,
-  i: Int,
-  part: Stretch,
-) {
+proof fn clear_is_in_opening(areas: [Area], other: [Point], axis: Axis, i: Int, part: Stretch) {
   require 0 <= i < areas.size and are_allowed(areas, other, axis)
-  require target.low <= target.high and part.high - part.low == target.high - target.low
-  require is_in_view(areas, other, axis, i, part)
+  require part.low < part.high and is_clear(areas, other, axis, i, part)
   decreases areas.size - i
 
   spec line = line_of(areas[i], axis)
   spec drawn = part.moved(line.shift(along(other[i], axis)))
 
-  claim opening_of(areas, axis, target, i) is some(opening) and opening.holds(drawn)
+  claim opening_of(areas, axis, i) is some(opening) and opening.holds(drawn)
 
   if i + 1 < areas.size {
-    in_view_is_in_opening(areas, other, axis, target, i + 1, drawn.moved(line.position))
+    clear_is_in_opening(areas, other, axis, i + 1, drawn.moved(line.position))
   }
 }
 
@@ -223,16 +217,19 @@ proof fn other_shows_the_part(
   decreases i
 
   claim view_of(areas, offsets, axis, target, i) is some(view)
-    and view.part.high - view.part.low == span_of(target, axis).size()
-    and view.shown(along(other[i], axis)) == span_of(target, axis).size()
+    and view.part.low <= view.part.high
+    and view.shown(along(other[i], axis)) == view.part.high - view.part.low
     and is_in_view(areas, other, axis, i, view.part)
 
   if i > 0 {
     other_shows_the_part(areas, offsets, other, axis, target, i - 1)
+    if part_in(areas, offsets, axis, stretch_of(target, axis), i - 1) is some(inner) {
+      clear_is_in_opening(areas, other, axis, i - 1, clear_units(areas, other, axis, i - 1, inner))
+    }
   }
 
   if part_in(areas, offsets, axis, stretch_of(target, axis), i) is some(part) {
-    in_view_is_in_opening(areas, other, axis, stretch_of(target, axis), i, part)
+    clear_is_in_opening(areas, other, axis, i, clear_units(areas, other, axis, i, part))
   }
 }
 
