@@ -51,7 +51,10 @@ demo/main.stet is a longer example, with three areas and a right-to-left carouse
 - `snaps_x` and `snaps_y` are offsets, in any order.
 - `covered` says how far something reaches in from each edge. It doesn't add to the scrolling range,
   so to let the last row rise above a keyboard, include that padding in `content`.
-- Numbers are whole, up to 2^53. For fractions of a pixel, use a smaller unit, such as 1/64 pixel.
+- Numbers are whole, up to 2^53, and so are a rectangle's right and bottom edges. For fractions of a
+  pixel, use a smaller unit, such as 1/64 pixel.
+- A target with no width counts as visible on the very edge of an area, such as the line between two
+  pages. Give a caret the width that you draw it with, if all of that has to show.
 
 ## How it scrolls
 | Alignment | Where the target goes, in the uncovered part of each area |
@@ -61,7 +64,8 @@ demo/main.stet is a longer example, with three areas and a right-to-left carouse
 | `:center` | In the middle |
 
 The area then takes the closest snap point that shows as much of the target. If there's none, it
-rests between snap points. The part of the target that it shows is carried to the next area out.
+rests between snap points. The part of the target that it shows is carried to the next area out. An
+area that can't show any of the target scrolls as near as it can, snap point or not.
 
 An area also counts as covered any part of itself that the outer areas could never scroll into view.
 So a panel lifts the target above the keyboard of a page that can't scroll.
@@ -81,15 +85,16 @@ rest are in proved.stet.
   For a caret, which has no width or no height, they have to draw the unit on one side of it.
 
 The next rules hold for each area of the chain, on each axis, and together they leave it just one
-offset. An area's *opening* is what's uncovered and could be scrolled into view by the outer areas, and
-its *part* is what the inner areas show of the target through theirs. For a caret on the edge of
-one, it's the unit just inside that edge. meaning.stet defines those without any of the package's code.
+offset. An area's *opening* is what's uncovered and could be scrolled into view by the outer areas,
+and its *part* is what the inner areas show of the target through theirs. For a caret on the edge of
+one, it's the unit just inside that edge. meaning.stet defines those without any of the package's
+code.
 - It shows as much of its part in its opening as any offset would, or else comes as near as it can.
   With no part or no opening, it's only pulled into range.
-- If one of its snap points would show as much, it lands on a snap point, unless nearest mode leaves it
-  where it was.
+- If it can show some of its part, and one of its snap points would show as much, it lands on a snap
+  point, unless nearest mode leaves it alone.
 - Of the snap points that show as much, it takes the closest to what the alignment asks for, and the
-  lower one of a tie.
+  lower one of a tie. A center that falls between two offsets is first rounded down.
 - If it doesn't land on a snap point, `:start`, `:center` and `:end` put the part at that place in the
   opening, or as close as the range allows.
 - `:nearest` only moves to show more or to come nearer, and then as little as the rules above allow.
@@ -100,9 +105,11 @@ range for the rest that show the whole target along an axis.
 - Unless they give up a snap point, they move it no less than `:nearest` does, and bring the target no
   closer to the edge than `:start` or `:end` does.
 
-**Where the proofs stop.** Snapping and least movement are proved area by area, from the inside out.
-They aren't promised of the chain as a whole: other offsets may move less in total, or let more areas
-snap. See the open questions in NOTES.md.
+**Where the proofs stop.** An offset that's out of range is first pulled in, and these rules count
+movement from there. So an area that nearest mode "leaves alone" may have been pulled to an end that's
+no snap point. Snapping and least movement are proved area by area, from the inside out. They aren't
+promised of the chain as a whole: other offsets may move less in total, or let more areas snap. See
+the open questions in NOTES.md.
 
 ## What's only tested
 That both alignments default to `:nearest`, that a chain of 200,000 areas or a million snap points is

@@ -226,6 +226,7 @@ pub proof fn each_area_shows_the_most(
 }
 
 // If a snap point would show as much, the area lands on one, unless nearest mode leaves it alone.
+// Where nothing can be shown, a snap point only counts if it comes as near as the area can.
 pub proof fn each_area_snaps(
   areas: [Area],
   target: Rect,

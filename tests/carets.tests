@@ -30,6 +30,12 @@ test "a caret on an outer edge is visible, and moves nothing, if its field shows
   expect scrolled_x([field, carousel(330)], card(30, 0)) == [0, 330]
 }
 
+test "a caret that's on the line between two pages counts as visible on both" {
+  pager = Area { ..carousel(), snaps_x: [0, 100, 200, 300, 400] }
+  expect scrolled_x([pager], card(300, 0)) == [200]
+  expect scrolled_x([pager], card(300, 1)) == [300]
+}
+
 test "a field that can never be seen doesn't scroll to its caret" {
   expect scroll_into_view([placed(carousel(7), each(-100, 100), 0), page()], card(250, 0))
     == Outcome { offsets: [Point { x: 7 }, Point {}], visibility: :hidden }

@@ -1,5 +1,7 @@
 // Where an outer area lands, when it has snap points or a direction of its own.
-import intoview { Alignment, Area, Extent, Insets, Outcome, Point, Rect, scroll_into_view }
+import intoview {
+  Alignment, Area, Extent, Insets, Outcome, Point, Rect, scroll_into_view, visibility,
+}
 import ./fixtures { card, carousel, page, placed, row, scrolled_x, scrolled_y }
 
 const panel = Area {
@@ -53,4 +55,17 @@ test "a snap point that cuts the target is passed over, even if an outer area cu
   inner = Area { ..page(), snaps_y: [520] }
   expect scroll_into_view([inner, panel], row(500, 80), vertical: :start)
     == Outcome { offsets: [Point { y: 500 }, Point {}], visibility: :partial(row(500, 50)) }
+}
+
+test "nearest shows more of the target in an inner area, even if an outer one has no room for it" {
+  inner = Area { ..page(520), snaps_y: [520] }
+  expect visibility([inner, panel], row(500, 80)) == :partial(row(520, 50))
+  expect scroll_into_view([inner, panel], row(500, 80))
+    == Outcome { offsets: [Point { y: 500 }, Point {}], visibility: :partial(row(500, 50)) }
+}
+
+test "nearest takes a pager off its page before it moves the list inside any farther" {
+  // With the list at 460, the pager could stay at 100.
+  pager = Area { ..page(100), covered: Insets { bottom: 40 }, snaps_y: [0, 100, 200] }
+  expect scrolled_y([placed(page(), 0, 100), pager], row(500, 20)) == [420, 140]
 }

@@ -58,6 +58,15 @@ test "a target that's too large snaps only where it fills the viewport" {
   expect scrolled_x([snapping([90, 310])], card(100, 300), :start) == [100]
 }
 
+test "a target that's too large takes a snap point that shows any part of it, even for start" {
+  expect scrolled_y([Area { ..page(), snaps_y: [0, 700] }], row(100, 800), :start) == [700]
+}
+
+test "an area leaves its snap point to get nearer to a target that it can't show" {
+  area = Area { ..page(300), covered: Insets { bottom: 40 }, snaps_y: [0, 300, 600, 850] }
+  expect scrolled_y([area], row(970, 20), each(Alignment.all)) == [900]
+}
+
 test "a reversed area's snap points are offsets from its start" {
   area = Area { ..snapping([0, 100, 200, 300, 400]), is_reversed_x: true }
   expect scrolled_x([area], card(120, 20), each(Alignment.all)) == [300]
