@@ -1,32 +1,10 @@
 # Notes
 
 ## Open questions
-- **What if an offset is already out of range,** as it is during a rubber-band overscroll or after
-  the content has shrunk? "Every offset stays within its range" and "a visible target moves nothing"
-  can't both hold then. The range wins: the offset is pulled to the nearer end, and the work starts
-  from there. In nearest mode it stays at that end if the target then shows, even if a snap point
-  would show it too.
-- **Does a snap point "hide" the target if it's an outer area that then can't show it?** We take it
-  that it does. So an area counts as covered any part of itself that the areas around it could
-  never scroll into view, such as the foot of a panel under the keyboard of a page that can't scroll.
-- **What does a snap point have to show of a target that can't be shown whole?** We ask for as much
-  as the area could show without snapping, though it may be a different part. That's measured in the
-  area itself, and not on the screen. So if a panel could show all 80 of a target, it passes over a
-  snap point that shows 60, even when the area around it only has room for 50. If only what ends up
-  on the screen counts, it should snap there. Nearest mode likewise moves that panel to show all 80,
-  though the screen shows 50 before and after.
-- **With `:start`, may a snap point hide the start of a target that's too long to show?** We take it
-  that it may, if the target still fills the area, and the same goes for `:center` and `:end`. So an
-  article from 100 to 900, in a page that's 100 tall and snaps at 0 and 700, is shown from 700. The
-  alternative is to pass that snap point over, and rest at 100.
-- **Should an area keep to its snap points when it can't show any of the target,** as for a last row
-  that stays under the keyboard? The spec only says when to pass one over for a target that could be
-  shown. We scroll as near as we can, to the end of the range, even if that's no snap point. The
-  alternative is the closest snap point, which may be far from the target.
-- **Should an inner area give way, so that an outer one can snap or move less?** We take it that it
-  shouldn't, since the spec works outward. Each area does its best with the inner ones where they
-  landed. So a pager can be left between two pages, to lift a row above the keyboard, when the list
-  inside it could have scrolled farther instead.
+- **With `:center`, should an inner snap point keep the target's middle on the screen?** The rule is
+  for each area and its own part, so we take it that it needn't. A panel that's 100 tall may snap with
+  the middle of a long target on its very edge. An area around it that's 50 tall then centers what the
+  panel shows, and cuts that middle off. Without the snap point it would show.
 
 ## Rules that must always hold
 1. No area is ever scrolled past either end of its range.
@@ -36,13 +14,30 @@
    point, toolbar or keyboard hides it.
 5. What's reported as visible is just what I can see.
 6. An area that scrolls to show the target lands on a snap point, unless each of them would hide
-   more of it in that area, or it can't show any of it.
+   more of it in that area, or it can't show any of it. There are two exceptions, both for an area
+   whose part of the target is longer than its opening, as README.md uses those words. Start and end
+   pay no heed to its snap points, and center only heeds those that leave the exact middle of the part
+   in the opening, or on its very edge.
 7. Start, center and end put the target as near to that place as the range and snap points allow, and
    nearest moves each area as little as they allow.
 8. Nearest on one axis leaves that axis alone if the target is in view along it, whatever the other
    axis does.
+9. When I ask for the start or the end of a target that's too long to show, a snap point never leaves
+   me farther from that edge than I'd be without it. That goes by which piece of the target I see. An
+   outer area with room for all of its part still snaps, which only moves that piece on the screen.
+10. Passing over a snap point never shows me less of a target than taking it would.
 
 ## Other rules
+- An offset that's out of range, as in a rubber-band overscroll, is first pulled to the nearer end,
+  even if the target is visible. Nearest doesn't then snap it if the target shows.
+- An area counts as covered any part of itself that the outer areas could never show, such as the foot
+  of a panel under the keyboard of a page that can't scroll.
+- What a snap point shows is measured in its own area, and not on the screen. A panel that could show
+  all 80 of a target passes over a snap point that shows 60, even if the area around it only has room
+  for 50. Nearest likewise moves that panel to show all 80.
+- An area that can't show any of the target goes as near as it can, snap point or not.
+- An inner area doesn't give way so that an outer one can snap or move less. So a pager can be left
+  between two pages, when the list inside it could have scrolled farther instead.
 - The two axes are worked out separately. A target that can't be shown across is still scrolled to
   vertically, and the other way round.
 - If an area can't show any of the target, the areas outside it stay where they are on that axis.
