@@ -32,6 +32,8 @@ fn Track.origin(self, offset: Coordinate) -> Int {
 // always has some size, since not even a caret shows through less.
 pub data Window { low: Length, high: Length } where low < high
 
+fn Window.size(self) -> Int { @high - @low }
+
 // Returns the part of the viewport that's uncovered, and lies in a span of the outer content.
 pub fn Track.window(self, outer: Span) -> Window? {
   low = max(@covered_low, outer.low - @position)
@@ -98,6 +100,10 @@ pub fn Track.offset_for(self, window: Window, target: Span, alignment: Alignment
     :center => @in_range((at_start + at_end).floor_div(2))
     :end => @in_range(at_end)
   }
+
+  // Many offsets fill the window with a long target, and most hide the place that was asked for.
+  is_long = target.size() > window.size()
+  if is_long and alignment is :start | :end { return preferred }
 
   @closest_snap(preferred, first, last) else preferred
 }

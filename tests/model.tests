@@ -177,6 +177,15 @@ fn misalignment(line: Line, offset: Int, goal: Goal) -> Int {
   }
 }
 
+// A target that's longer than the opening rules out some snap points, however much they show.
+fn is_heeded(line: Line, goal: Goal) -> Bool {
+  if goal.size <= line.high_edge() - line.low_edge() { return true }
+  match goal.alignment {
+    :nearest | :center => true
+    :start | :end => false
+  }
+}
+
 // Returns none if no offset shows any of the target.
 fn expected_offset(line: Line, goal: Goal) -> Int? {
   most = most_units([line], [], goal)
@@ -190,7 +199,7 @@ fn expected_offset(line: Line, goal: Goal) -> Int? {
 
   preferred = try best.min_by(offset => misalignment(line, offset, goal))
   snaps = line.snaps.map(snap => snap.clamp(0, line.last_offset()))
-  snapped = best.filter(offset => snaps.has(offset))
+  snapped = best.filter(offset => snaps.has(offset) and is_heeded(line, goal))
   snapped.min_by(offset => (offset - preferred).abs()) else preferred
 }
 

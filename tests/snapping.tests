@@ -54,12 +54,13 @@ test "a snap point past the range stands for its end" {
 }
 
 test "a target that's too large snaps only where it fills the viewport" {
-  expect scrolled_x([snapping([90, 150])], card(100, 300), :start) == [150]
-  expect scrolled_x([snapping([90, 310])], card(100, 300), :start) == [100]
+  expect scrolled_x([snapping([90, 150])], card(100, 300), :nearest) == [150]
+  expect scrolled_x([snapping([90, 310])], card(100, 300), each(Alignment.start, :nearest)) == [100]
 }
 
-test "a target that's too large takes a snap point that shows any part of it, even for start" {
-  expect scrolled_y([Area { ..page(), snaps_y: [0, 700] }], row(100, 800), :start) == [700]
+test "a target that's too large passes over a snap point that would hide its start" {
+  expect scrolled_x([snapping([90, 150])], card(100, 300), :start) == [100]
+  expect scrolled_y([Area { ..page(), snaps_y: [0, 700] }], row(100, 800), :start) == [100]
 }
 
 test "an area leaves its snap point to get nearer to a target that it can't show" {

@@ -1,0 +1,77 @@
+// Where an area lands when its part of the target is longer than its opening.
+import intoview {
+  Alignment, Area, Coordinate, Extent, Insets, Outcome, Point, Rect, scroll_into_view,
+}
+import ./fixtures { card, carousel, page, placed, row, scrolled_x, scrolled_y }
+
+fn column(height: Int, content: Int, snaps: List<Coordinate>) -> Area {
+  Area {
+    frame: Rect { width: 100, height },
+    content: Extent { width: 100, height: content },
+    snaps_y: snaps,
+  }
+}
+
+fn under_toolbar(snaps: List<Coordinate>) -> Area {
+  Area { ..column(640, 9000, snaps), covered: Insets { top: 56 } }
+}
+
+test "start and end show that edge of a long article, and nearest still snaps" {
+  (area, article) = (column(640, 9000, [0, 3000]), row(1000, 4000))
+  expect scroll_into_view([area], article, vertical: :start)
+    == Outcome { offsets: [Point { y: 1000 }], visibility: :partial(row(1000, 640)) }
+  expect scrolled_y([area], article, :end) == [4360]
+  expect scrolled_y([area], article, :nearest) == [3000]
+}
+
+test "a snap point doesn't leave the heading under a toolbar" {
+  expect scroll_into_view([under_toolbar([0, 1000, 3000])], row(1000, 2000), vertical: :start)
+    == Outcome { offsets: [Point { y: 944 }], visibility: :partial(row(1000, 584)) }
+}
+
+test "a start that can never be shown is brought as close as the range allows" {
+  expect scroll_into_view([under_toolbar([500])], row(20, 2000), vertical: :start)
+    == Outcome { offsets: [Point {}], visibility: :partial(row(56, 584)) }
+}
+
+test "a right-to-left pager shows the right of a wide target for start, and the left for end" {
+  pager = Area {
+    ..carousel(),
+    content: Extent { width: 1000, height: 20 },
+    is_reversed_x: true,
+    snaps_x: List.filled_by(10, i => Coordinate(100 * i)),
+  }
+
+  expect scroll_into_view([pager], card(550, 300), :start)
+    == Outcome { offsets: [Point { x: 150 }], visibility: :partial(card(750, 100)) }
+  expect scrolled_x([pager], card(550, 300), :end) == [350]
+}
+
+test "a panel and its page both pass over their snap points" {
+  areas = [placed(column(300, 2000, [0, 600]), 0, 500), column(200, 3000, [0, 580])]
+  expect scroll_into_view(areas, row(400, 900), vertical: :start) == Outcome {
+    offsets: [Point { y: 400 }, Point { y: 500 }],
+    visibility: :partial(row(400, 200)),
+  }
+}
+
+test "a target that fits still snaps" {
+  expect scroll_into_view([column(640, 9000, [0, 900, 3000])], row(1000, 200), vertical: :start)
+    == Outcome { offsets: [Point { y: 900 }], visibility: :whole }
+}
+
+test "an area with room for its part still snaps, whatever the other areas have room for" {
+  small_panel = placed(column(300, 2000, [600]), 0, 500)
+  expect scrolled_y([small_panel, column(640, 3000, [450])], row(400, 900), :start) == [400, 450]
+
+  panel = placed(column(300, 2000, [380]), 0, 500)
+  expect scrolled_y([panel, column(200, 3000, [550])], row(400, 250), :start) == [380, 520]
+}
+
+test "a target is long if it's longer than the opening, even if it fits the frame" {
+  expect scrolled_y([under_toolbar([945])], row(1000, 585), :start) == [944]
+
+  // The screen can't scroll, so it only ever shows the top 60 of the page.
+  areas = [Area { ..page(), snaps_y: [510] }, column(60, 60, [])]
+  expect scrolled_y(areas, row(500, 80), :start) == [500, 0]
+}
