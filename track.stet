@@ -101,11 +101,17 @@ pub fn Track.offset_for(self, window: Window, target: Span, alignment: Alignment
     :end => @in_range(at_end)
   }
 
-  // Many offsets fill the window with a long target, and most hide the place that was asked for.
-  is_long = target.size() > window.size()
-  if is_long and alignment is :start | :end { return preferred }
+  if alignment == :nearest or target.size() <= window.size() {
+    return @closest_snap(preferred, first, last) else preferred
+  }
 
-  @closest_snap(preferred, first, last) else preferred
+  // Many offsets fill the window with a longer target, and most hide the place that was asked for.
+  if alignment != :center { return preferred }
+
+  // The target's middle stays in the window for half a window either side of the exact center.
+  lowest = (at_start + at_end - window.size()).ceil_div(2)
+  highest = (at_start + at_end + window.size()).floor_div(2)
+  @closest_snap(preferred, max(first, lowest), min(last, highest)) else preferred
 }
 
 spec fn Track.amount_shown(self, window: Window, target: Span, offset: Length) -> Int? {
@@ -115,7 +121,7 @@ spec fn Track.amount_shown(self, window: Window, target: Span, offset: Length) -
 // Returns the snap point from first to last that's closest to an offset, or the lower one of a tie.
 // A snap point that's out of range stands for the end of the range, as the last cards of a carousel
 // usually do.
-fn Track.closest_snap(self, preferred: Length, first: Length, last: Length) -> Length? {
+fn Track.closest_snap(self, preferred: Length, first: Int, last: Int) -> Length? {
   spec allowed = @snaps.map(snap => @in_range(snap)).filter(offset => first <= offset <= last)
 
   claim if result is some(best) {

@@ -75,3 +75,51 @@ test "a target is long if it's longer than the opening, even if it fits the fram
   areas = [Area { ..page(), snaps_y: [510] }, column(60, 60, [])]
   expect scrolled_y(areas, row(500, 80), :start) == [500, 0]
 }
+
+fn centered(snaps: List<Coordinate>, target: Rect) -> Int {
+  scrolled_y([column(100, 1000, snaps)], target, :center)[0]
+}
+
+test "center only takes a snap point that leaves the middle in the opening, or on its edge" {
+  target = row(100, 800)
+  expect centered([0, 700], target) == 450
+  expect centered([0, 420, 700], target) == 420
+  expect centered([0, 400, 700], target) == 400
+  expect centered([0, 399, 700], target) == 450
+  expect centered([500], target) == 500
+  expect centered([501], target) == 450
+  expect centered([500, 400], target) == 400
+}
+
+test "a middle that falls between two units isn't rounded into the opening" {
+  // The middle is at 500.5.
+  target = row(100, 801)
+  expect centered([400, 501], target) == 450
+  expect centered([401], target) == 401
+  expect centered([500], target) == 500
+
+  // The center is still rounded down before snap points are measured from it.
+  expect centered([440, 460], target) == 440
+}
+
+test "center passes over a snap point that shows the middle but doesn't fill the opening" {
+  expect centered([99, 121], row(100, 120)) == 110
+}
+
+test "center finds the middle in what the covers leave of a reversed area" {
+  // At offset 0 the opening shows 910 to 970, so offsets from 410 to 470 show 500.
+  chat = Area { ..page(), covered: Insets { top: 10, bottom: 30 }, is_reversed_y: true }
+  expect scrolled_y([Area { ..chat, snaps_y: [409, 470] }], row(100, 800), :center) == [470]
+  expect scrolled_y([Area { ..chat, snaps_y: [409, 471] }], row(100, 800), :center) == [440]
+}
+
+test "a middle that can never be shown is brought as close as the range allows" {
+  expect centered([50], row(-700, 1000)) == 0
+  expect centered([850], row(700, 1000)) == 900
+}
+
+test "an outer area centers its own part, which a snap point may have moved off the middle" {
+  areas = [Area { ..page(), snaps_y: [400] }, column(50, 100, [])]
+  expect scroll_into_view(areas, row(100, 800), vertical: :center)
+    == Outcome { offsets: [Point { y: 400 }, Point { y: 25 }], visibility: :partial(row(425, 50)) }
+}

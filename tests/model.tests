@@ -178,10 +178,12 @@ fn misalignment(line: Line, offset: Int, goal: Goal) -> Int {
 }
 
 // A target that's longer than the opening rules out some snap points, however much they show.
-fn is_heeded(line: Line, goal: Goal) -> Bool {
+fn is_heeded(line: Line, snap: Int, goal: Goal) -> Bool {
   if goal.size <= line.high_edge() - line.low_edge() { return true }
+  twice_middle = 2 * line.drawn_at(snap, goal.at) + goal.size
   match goal.alignment {
-    :nearest | :center => true
+    :nearest => true
+    :center => 2 * line.low_edge() <= twice_middle <= 2 * line.high_edge()
     :start | :end => false
   }
 }
@@ -199,7 +201,7 @@ fn expected_offset(line: Line, goal: Goal) -> Int? {
 
   preferred = try best.min_by(offset => misalignment(line, offset, goal))
   snaps = line.snaps.map(snap => snap.clamp(0, line.last_offset()))
-  snapped = best.filter(offset => snaps.has(offset) and is_heeded(line, goal))
+  snapped = best.filter(offset => snaps.has(offset) and is_heeded(line, offset, goal))
   snapped.min_by(offset => (offset - preferred).abs()) else preferred
 }
 
