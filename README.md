@@ -67,6 +67,10 @@ The area then takes the closest snap point that shows as much of the target. If 
 rests between snap points. The part of the target that it shows is carried to the next area out. An
 area that can't show any of the target scrolls as near as it can, snap point or not.
 
+If the target is too long for an area, many offsets show as much of it. So that a snap point doesn't
+hide the place that you asked for, `:start` and `:end` then pay no heed to that area's snap points, and
+`:center` only heeds those that leave the middle showing there.
+
 An area also counts as covered any part of itself that the outer areas could never scroll into view.
 So a panel lifts the target above the keyboard of a page that can't scroll.
 
@@ -87,16 +91,18 @@ rest are in proved.stet.
 The next rules hold for each area of the chain, on each axis, and together they leave it just one
 offset. An area's *opening* is what's uncovered and could be scrolled into view by the outer areas,
 and its *part* is what the inner areas show of the target through theirs. For a caret on the edge of
-one, it's the unit just inside that edge. meaning.stet defines those without any of the package's
-code.
+one, it's the unit just inside that edge. An area *heeds* all of its snap points, unless its part is
+longer than its opening. Then `:nearest` still heeds all, `:start` and `:end` heed none, and `:center`
+heeds those that leave the exact middle of the part in the opening, or on its very edge. meaning.stet
+defines those words without any of the package's code.
 - It shows as much of its part in its opening as any offset would, or else comes as near as it can.
   With no part or no opening, it's only pulled into range.
-- If it can show some of its part, and one of its snap points would show as much, it lands on a snap
-  point, unless nearest mode leaves it alone.
-- Of the snap points that show as much, it takes the closest to what the alignment asks for, and the
-  lower one of a tie. A center that falls between two offsets is first rounded down.
-- If it doesn't land on a snap point, `:start`, `:center` and `:end` put the part at that place in the
-  opening, or as close as the range allows.
+- If it can show some of its part, and a snap point that it heeds would show as much, it lands on one
+  that it heeds, unless nearest mode leaves it alone.
+- Of the heeded snap points that show as much, it takes the closest to what the alignment asks for, and
+  the lower one of a tie. A center that falls between two offsets is first rounded down.
+- If it doesn't land on a snap point that it heeds, `:start`, `:center` and `:end` put the part at that
+  place in the opening, or as close as the range allows.
 - `:nearest` only moves to show more or to come nearer, and then as little as the rules above allow.
 
 Two more don't depend on openings. Leave the inner areas where they landed, and take any offsets in
@@ -108,8 +114,8 @@ range for the rest that show the whole target along an axis.
 **Where the proofs stop.** An offset that's out of range is first pulled in, and these rules count
 movement from there. So an area that nearest mode "leaves alone" may have been pulled to an end that's
 no snap point. Snapping and least movement are proved area by area, from the inside out. They aren't
-promised of the chain as a whole: other offsets may move less in total, or let more areas snap. See
-the open questions in NOTES.md.
+promised of the chain as a whole: other offsets may move less in total, or let more areas snap. And
+`:center` keeps the middle of each area's own part in view, which may not be the target's. See NOTES.md.
 
 ## What's only tested
 That both alignments default to `:nearest`, that a chain of 200,000 areas or a million snap points is

@@ -206,6 +206,20 @@ pub spec fn View.shown(self, offset: Int) -> Int {
   @part.moved(@line.shift(offset)).overlap(@opening)
 }
 
+// Says that an offset is a snap point that the area pays heed to. That's any of them, unless the
+// part is longer than the opening.
+pub spec fn View.heeds(self, offset: Int, alignment: Alignment) -> Bool {
+  if not @line.snaps_at(offset) { return false }
+  if @part.high - @part.low <= @opening.high - @opening.low { return true }
+
+  drawn = @part.moved(@line.shift(offset))
+  match alignment {
+    :nearest => true
+    :start | :end => false
+    :center => 2 * @opening.low <= drawn.low + drawn.high <= 2 * @opening.high  // The exact middle.
+  }
+}
+
 // How far an offset is from what an alignment asks for.
 pub spec fn View.miss(self, offset: Int, alignment: Alignment) -> Int {
   drawn = @part.moved(@line.shift(offset))

@@ -225,8 +225,9 @@ pub proof fn each_area_shows_the_most(
   lands_as_its_track(areas, target, horizontal, vertical, axis, i)
 }
 
-// If a snap point would show as much, the area lands on one, unless nearest mode leaves it alone.
-// Where nothing can be shown, a snap point only counts if it comes as near as the area can.
+// If a snap point that the area heeds would show as much, it lands on one that it heeds, unless
+// nearest mode leaves it alone. Where nothing can be shown, a snap point only counts if it comes as
+// near as the area can.
 pub proof fn each_area_snaps(
   areas: [Area],
   target: Rect,
@@ -243,8 +244,9 @@ pub proof fn each_area_snaps(
   spec alignment = if axis == :x { horizontal } else { vertical }
 
   claim if view_of(areas, offsets, axis, target, i) is some(view)
+      and view.heeds(snap, alignment)
       and view.shown(snap) >= view.shown(landed) {
-    view.line.snaps_at(landed) or (alignment == :nearest and landed == view.line.current())
+    view.heeds(landed, alignment) or (alignment == :nearest and landed == view.line.current())
   }
 
   lands_as_its_track(areas, target, horizontal, vertical, axis, i)
@@ -299,16 +301,16 @@ pub proof fn each_area_is_aligned(
   spec alignment = if axis == :x { horizontal } else { vertical }
   spec found = view_of(areas, offsets, axis, target, i)
 
-  // On a snap point, it's the closest snap point that shows as much. Otherwise it's the closest of
-  // all the offsets that do.
+  // On a snap point that it heeds, it's the closest of those that show as much. Otherwise it's the
+  // closest of all the offsets that do.
   claim if found is some(view)
       and view.shown(rival) >= view.shown(landed)
-      and (view.line.snaps_at(rival) or not view.line.snaps_at(landed)) {
+      and (view.heeds(rival, alignment) or not view.heeds(landed, alignment)) {
     view.is_as_close(landed, rival, alignment)
   }
 
-  // Only a snap point or the end of the range keeps start, center or end from being exact.
-  claim if found is some(view) and alignment != :nearest and not view.line.snaps_at(landed) {
+  // Only a heeded snap point or the end of the range keeps start, center or end from being exact.
+  claim if found is some(view) and alignment != :nearest and not view.heeds(landed, alignment) {
     view.is_as_close(landed, rival, alignment)
   }
 

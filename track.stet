@@ -77,11 +77,14 @@ fn Track.aligned_offsets(self, window: Window, target: Span) -> (Int, Int) {
 
 // Returns the offset to scroll to. It always shows as much of the target as any offset would.
 pub fn Track.offset_for(self, window: Window, target: Span, alignment: Alignment) -> Length {
-  // It ends on a snap point if there's one that shows as much, unless nearest mode leaves it alone.
+  // It ends on a snap point if it heeds one that shows as much, unless nearest leaves it alone.
   claim if @amount_shown(window, target, result) is some(amount) {
     (alignment == :nearest and result == @in_range(@offset))
       or @snaps.any(snap => @in_range(snap) == result)
-      or @snaps.all(snap => (@amount_shown(window, target, @in_range(snap)) else -1) < amount)
+      or every snap in @snaps {
+        (@amount_shown(window, target, @in_range(snap)) else -1) < amount
+          or not @heeds(window, target, alignment, @in_range(snap))
+      }
   }
 
   (at_start, at_end) = @aligned_offsets(window, target)
@@ -116,6 +119,14 @@ pub fn Track.offset_for(self, window: Window, target: Span, alignment: Alignment
 
 spec fn Track.amount_shown(self, window: Window, target: Span, offset: Length) -> Int? {
   (try target.part_in(@content_in(window, offset))).size()
+}
+
+// Says whether a snap point at an offset counts, which it always does if the target fits.
+spec fn Track.heeds(self, window: Window, target: Span, alignment: Alignment, at: Length) -> Bool {
+  shown = @content_in(window, at)
+  target.size() <= window.size()
+    or alignment == :nearest
+    or (alignment == :center and 2 * shown.low <= target.low + target.high <= 2 * shown.high)
 }
 
 // Returns the snap point from first to last that's closest to an offset, or the lower one of a tie.

@@ -146,8 +146,8 @@ proof fn track_snaps(
 
   require view.line.snaps_at(snap)
 
-  claim if view.shown(snap) >= view.shown(landed) {
-    view.line.snaps_at(landed) or (alignment == :nearest and landed == view.line.current())
+  claim if view.heeds(snap, alignment) and view.shown(snap) >= view.shown(landed) {
+    view.heeds(landed, alignment) or (alignment == :nearest and landed == view.line.current())
   } by {
     snaps_alike(area, axis, snap)
     snaps_alike(area, axis, landed)
@@ -169,13 +169,15 @@ proof fn track_is_aligned(
   require view.line.allows(rival)
 
   claim if view.shown(rival) >= view.shown(landed)
-      and (view.line.snaps_at(rival) or not view.line.snaps_at(landed)) {
+      and (view.heeds(rival, alignment) or not view.heeds(landed, alignment)) {
     view.is_as_close(landed, rival, alignment)
   } by {
     cases alignment
+    cases axis
+    cases view.line.is_reversed
   }
 
-  claim if alignment != :nearest and not view.line.snaps_at(landed) {
+  claim if alignment != :nearest and not view.heeds(landed, alignment) {
     view.is_as_close(landed, rival, alignment)
   }
 
