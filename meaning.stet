@@ -238,3 +238,16 @@ pub spec fn View.is_as_close(self, offset: Int, rival: Int, alignment: Alignment
   (miss, rival_miss) = (@miss(offset, alignment), @miss(rival, alignment))
   miss < rival_miss or (miss == rival_miss and offset <= rival)
 }
+
+// All that the rules for one area ask of an offset, when it's compared with a rival.
+pub spec fn View.meets_rules(self, offset: Int, rival: Int, alignment: Alignment) -> Bool {
+  current = @line.current()
+  if @shown(offset) < @shown(rival) { return false }
+  if alignment == :nearest and offset == current { return true }
+  if alignment == :nearest and @shown(offset) <= @shown(current) { return false }
+  if @shown(offset) > @shown(rival) { return true }
+
+  // Of two that show as much, a heeded snap point wins, and then the closer one.
+  (is_heeded, is_rival_heeded) = (@heeds(offset, alignment), @heeds(rival, alignment))
+  if is_heeded != is_rival_heeded { is_heeded } else { @is_as_close(offset, rival, alignment) }
+}

@@ -359,3 +359,34 @@ pub proof fn no_better_landing_is_missed(
     each_area_is_aligned(areas, target, horizontal, vertical, axis, i, rival)
   }
 }
+
+// The rules above leave an area no choice. Where it lands meets them against any other offset, and
+// no other offset meets them against that one.
+pub proof fn each_area_has_one_offset(
+  areas: [Area],
+  target: Rect,
+  horizontal: Alignment,
+  vertical: Alignment,
+  axis: Axis,
+  i: Int,
+  other: Int,
+) {
+  require 0 <= i < areas.size and line_of(areas[i], axis).allows(other)
+
+  spec offsets = scroll_into_view(areas, target, horizontal, vertical).offsets
+  spec landed = along(offsets[i], axis)
+  spec alignment = if axis == :x { horizontal } else { vertical }
+
+  claim if view_of(areas, offsets, axis, target, i) is some(view) {
+    view.meets_rules(landed, other, alignment)
+      and (other == landed or not view.meets_rules(other, landed, alignment))
+  } by {
+    line = line_of(areas[i], axis)
+    each_area_shows_the_most(areas, target, horizontal, vertical, axis, i, other)
+    each_area_shows_the_most(areas, target, horizontal, vertical, axis, i, line.current())
+    each_area_is_aligned(areas, target, horizontal, vertical, axis, i, other)
+    if line.snaps_at(other) {
+      each_area_snaps(areas, target, horizontal, vertical, axis, i, other)
+    }
+  }
+}
