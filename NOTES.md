@@ -25,7 +25,7 @@
 9. When I ask for the start or the end of a target that's too long to show, a snap point never leaves
    me farther from that edge than I'd be without it. That goes by which piece of the target I see. An
    outer area with room for all of its part still snaps, which only moves that piece on the screen.
-10. Passing over a snap point never shows me less of a target than taking it would.
+10. Passing over a snap point never shows me less of a target.
 
 ## Other rules
 - An offset that's out of range, as in a rubber-band overscroll, is first pulled to the nearer end,

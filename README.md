@@ -85,6 +85,9 @@ rest are in proved.stet.
 - Asking again, in any alignment, gives the same offsets.
 - No other offsets in range would show a wider or a taller part of the target. So no snap point hides
   a target that could be shown.
+- With `:start` or `:end` on an axis where the target has some size, the same piece of it ends up
+  visible whatever that axis's snap points are, and if there are none. So no snap point hides an edge
+  of a long target that would show without it.
 - A piece of the target is reported as visible exactly when every area draws it clear of its covers.
   For a caret, which has no width or no height, they have to draw the unit on one side of it.
 

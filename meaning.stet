@@ -129,6 +129,16 @@ pub spec fn also_shows_all(
     and every j in 0..i { along(other[j], axis) == along(offsets[j], axis) }
 }
 
+// Says that two chains are the same, apart from their snap points on one axis.
+pub spec fn differ_in_snaps(areas: [Area], other: [Area], axis: Axis) -> Bool {
+  other.size == areas.size and every i in 0..areas.size {
+    other[i] == match axis {
+      :x => Area { ..areas[i], snaps_x: other[i].snaps_x }
+      :y => Area { ..areas[i], snaps_y: other[i].snaps_y }
+    }
+  }
+}
+
 // How much two stretches have in common. If they're apart, it's negative by the gap between them.
 pub spec fn Stretch.overlap(self, other: Stretch) -> Int {
   min(@high, other.high) - max(@low, other.low)

@@ -7,8 +7,8 @@ import ./intoview {
   x_track, y_span, y_track,
 }
 import ./meaning {
-  Axis, Stretch, View, along, also_shows_all, are_allowed, is_clear, is_in_view, line_of,
-  opening_of, part_in, stretch_of, view_of,
+  Axis, Stretch, View, along, also_shows_all, are_allowed, differ_in_snaps, is_clear, is_in_view,
+  line_of, opening_of, part_in, stretch_of, view_of,
 }
 import ./span { Span }
 import ./track { Track, Window }
@@ -389,4 +389,39 @@ pub proof fn each_area_has_one_offset(
       each_area_snaps(areas, target, horizontal, vertical, axis, i, other)
     }
   }
+}
+
+// With start or end, snap points make no difference to which piece of the target is seen. So none
+// can leave the reader of a long target farther from the edge that was asked for.
+pub proof fn snaps_hide_no_edge(
+  areas: [Area],
+  target: Rect,
+  horizontal: Alignment,
+  vertical: Alignment,
+  axis: Axis,
+  other: [Area],
+) {
+  require (if axis == :x { horizontal } else { vertical }) is :start | :end
+  require stretch_of(target, axis).low < stretch_of(target, axis).high
+  require differ_in_snaps(areas, other, axis)
+
+  spec outcome = scroll_into_view(areas, target, horizontal, vertical)
+  spec rival = scroll_into_view(other, target, horizontal, vertical)
+
+  claim outcome.visibility == rival.visibility
+
+  scrolled = with_offsets(areas, outcome.offsets)
+  moved = with_offsets(other, rival.offsets)
+  across: Axis = if axis == :x { :y } else { :x }
+  prove tracks_of(areas, across) == tracks_of(other, across)
+  prove tracks_of(scrolled, across) == tracks_of(moved, across)
+  chain.shows_alike(
+    tracks_of(areas, axis),
+    tracks_of(scrolled, axis),
+    tracks_of(other, axis),
+    tracks_of(moved, axis),
+    span_of(target, axis),
+    if axis == :x { horizontal } else { vertical },
+    0,
+  )
 }

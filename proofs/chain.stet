@@ -153,3 +153,117 @@ pub proof fn shows_the_most(
     keeps_size(tracks, scrolled, other, target, alignment, rival.size(), 0)
   }
 }
+
+// Says that two chains differ only in their snap points.
+pub spec fn is_resnapped(tracks: [Track], other: [Track]) -> Bool {
+  other.size == tracks.size
+    and every i in 0..tracks.size { other[i] == Track { ..tracks[i], snaps: other[i].snaps } }
+}
+
+proof fn reach_ignores_snaps(tracks: [Track], other: [Track], i: Int) {
+  require is_resnapped(tracks, other) and 0 <= i <= tracks.size
+  decreases tracks.size - i
+
+  claim reach_from(other, i) == reach_from(tracks, i)
+
+  if i < tracks.size { reach_ignores_snaps(tracks, other, i + 1) }
+}
+
+// How much of a part is cut off at its low end and at its high end. It's none if nothing shows.
+pub spec fn cut_off(seen: Span?, part: Span?) -> (Int, Int)? {
+  whole = try part
+  shown = try whole.part_in(try seen)
+  (shown.low - whole.low, whole.high - shown.high)
+}
+
+// Says that two parts are the same, or that snap points have only moved one within reach.
+pub spec fn are_alike(reach: Span?, part: Span?, other: Span?) -> Bool {
+  part is some(a)
+    and other is some(b)
+    and a.size() == b.size()
+    and a.size() > 0
+    and (a == b or (contains(reach, a) and contains(reach, b)))
+}
+
+// With start or end, a track cuts as much off a part whatever its snap points are.
+proof fn step_cuts_alike(
+  track: Track,
+  other: Track,
+  window: Window,
+  part: Span,
+  other_part: Span,
+  alignment: Alignment,
+) {
+  require other == Track { ..track, snaps: other.snaps } and alignment is :start | :end
+  require are_alike(track.reach(window), part, other_part)
+
+  claim cut_off(track.content_in(window, track.offset_for(window, part, alignment)), part)
+    == cut_off(
+      other.content_in(window, other.offset_for(window, other_part, alignment)),
+      other_part,
+    )
+}
+
+// What's cut off from track i outward is what that track cuts off, and then what the others do.
+proof fn cuts_add_up(
+  tracks: [Track],
+  scrolled: [Track],
+  target: Span,
+  alignment: Alignment,
+  i: Int,
+) {
+  spec carried = carried_to(tracks, target, alignment, i)
+  spec next = carried_to(tracks, target, alignment, i + 1)
+
+  require is_scrolled(tracks, scrolled, target, alignment) and 0 <= i < tracks.size
+  require are_in_range(scrolled) and carried is some(part) and part.size() > 0
+
+  claim if window_at(tracks, i) is some(window)
+      and cut_off(tracks[i].content_in(window, scrolled[i].offset), carried) is some(here) {
+    next is some(shown)
+      and carried is some(whole)
+      and shown.size() == whole.size() - here.0 - here.1
+      and shown.size() > 0
+      and contains(reach_from(tracks, i + 1), next)
+      and cut_off(seen_from(scrolled, i), carried)
+        == cut_off(seen_from(scrolled, i + 1), next).map(it => (here.0 + it.0, here.1 + it.1))
+  } else {
+    cut_off(seen_from(scrolled, i), carried) is none
+  }
+
+  if seen_from(scrolled, i + 1) is not none { seen_is_reachable(tracks, scrolled, i + 1) }
+}
+
+// With start or end, two chains that differ in their snap points show the same piece of a target.
+pub proof fn shows_alike(
+  tracks: [Track],
+  scrolled: [Track],
+  other: [Track],
+  moved: [Track],
+  target: Span,
+  alignment: Alignment,
+  i: Int,
+) {
+  spec carried = carried_to(tracks, target, alignment, i)
+  spec other_carried = carried_to(other, target, alignment, i)
+
+  require is_resnapped(tracks, other) and alignment is :start | :end and 0 <= i <= tracks.size
+  require is_scrolled(tracks, scrolled, target, alignment) and are_in_range(scrolled)
+  require is_scrolled(other, moved, target, alignment) and are_in_range(moved)
+  require are_alike(reach_from(tracks, i), carried, other_carried)
+  decreases tracks.size - i
+
+  claim cut_off(seen_from(scrolled, i), carried) == cut_off(seen_from(moved, i), other_carried)
+
+  if i < tracks.size {
+    reach_ignores_snaps(tracks, other, i + 1)
+    cuts_add_up(tracks, scrolled, target, alignment, i)
+    cuts_add_up(other, moved, target, alignment, i)
+    if window_at(tracks, i) is some(window) and carried is some(a) and other_carried is some(b) {
+      step_cuts_alike(tracks[i], other[i], window, a, b, alignment)
+      if cut_off(tracks[i].content_in(window, scrolled[i].offset), a) is not none {
+        shows_alike(tracks, scrolled, other, moved, target, alignment, i + 1)
+      }
+    }
+  }
+}

@@ -267,3 +267,15 @@ test "each area of a chain picks the offset that a search picks" (seed: u32) {
     expect outcome.offsets.map(offset => Int(offset.y)) == expected_offsets(ys, y)
   }
 }
+
+test "start and end show the same piece of a target without any snap points" (seed: u32) {
+  var rng = random.new(seed)
+  for _ in 0..layouts_per_seed {
+    depth = between(edit rng, 1, 4)
+    (xs, ys) = (random_lines(edit rng, depth), random_lines(edit rng, depth))
+    (areas, target) = (areas_of(xs, ys), rect_of(random_goal(edit rng), random_goal(edit rng)))
+    unsnapped = areas.map(area => Area { ..area, snaps_x: [], snaps_y: [] })
+    expect scroll_into_view(areas, target, :start, :end).visibility
+      == scroll_into_view(unsnapped, target, :start, :end).visibility
+  }
+}
