@@ -58,3 +58,20 @@ test "the closest of a million snap points is found" {
   target = Rect { x: 3_500_005, width: 10, height: 10 }
   expect scroll_into_view([area], target, :start).offsets == [Point { x: 3_500_000 }]
 }
+
+test "the middle of the longest target is found exactly, among a million snap points" {
+  // The exact center is at half - 50.5, so offsets from half - 100 to half - 1 show the middle.
+  half = largest / 2
+  area = Area {
+    frame: Rect { width: 100, height: 10 },
+    content: Extent { width: largest, height: 10 },
+    snaps_x: List.filled_by(1_000_000, i => Coordinate(half + 101 * (i - 500_000))),
+  }
+
+  target = Rect { width: largest - 1, height: 10 }
+  expect scroll_into_view([area], target, :center).offsets == [Point { x: half - 51 }]
+  expect scroll_into_view([area], target, :end).offsets == [Point { x: largest - 101 }]
+
+  one_more = Area { ..area, snaps_x: area.snaps_x + [half - 1] }
+  expect scroll_into_view([one_more], target, :center).offsets == [Point { x: half - 1 }]
+}
