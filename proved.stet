@@ -383,7 +383,6 @@ pub proof fn each_area_has_one_offset(
   } by {
     line = line_of(areas[i], axis)
     each_area_shows_the_most(areas, target, horizontal, vertical, axis, i, other)
-    each_area_shows_the_most(areas, target, horizontal, vertical, axis, i, line.current())
     each_area_is_aligned(areas, target, horizontal, vertical, axis, i, other)
     if line.snaps_at(other) {
       each_area_snaps(areas, target, horizontal, vertical, axis, i, other)

@@ -149,9 +149,7 @@ proof fn track_snaps(
   claim if view.heeds(snap, alignment) and view.shown(snap) >= view.shown(landed) {
     view.heeds(landed, alignment) or (alignment == :nearest and landed == view.line.current())
   } by {
-    snaps_alike(area, axis, snap)
     snaps_alike(area, axis, landed)
-    cases axis
   }
 }
 
