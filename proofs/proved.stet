@@ -170,6 +170,12 @@ proof fn track_is_aligned(
       and (view.heeds(rival, alignment) or not view.heeds(landed, alignment)) {
     view.is_as_close(landed, rival, alignment)
   } by {
+    // Measuring from the rounded center spares the prover a division for each offset.
+    drawn = view.part.moved(view.line.shift(0))
+    lean = drawn.low + drawn.high - view.opening.low - view.opening.high
+    center = (if view.line.is_reversed { -lean } else { lean }).floor_div(2)
+    prove view.miss(landed, :center) == (landed - center).abs()
+    prove view.miss(rival, :center) == (rival - center).abs()
     cases alignment
     cases axis
     cases view.line.is_reversed
