@@ -118,7 +118,8 @@ range for the rest that show the whole target along an axis.
 movement from there. So an area that nearest mode "leaves alone" may have been pulled to an end that's
 no snap point. Snapping and least movement are proved area by area, from the inside out. They aren't
 promised of the chain as a whole: other offsets may move less in total, or let more areas snap. And
-`:center` keeps the middle of each area's own part in view, which may not be the target's. See NOTES.md.
+`:center` goes by the middle of each area's own part, so an outer area may still cut off the target's
+middle. See the open question in NOTES.md.
 
 ## What's only tested
 That both alignments default to `:nearest`, that a chain of 200,000 areas or a million snap points is
