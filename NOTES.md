@@ -1,15 +1,15 @@
 # Notes
 
 ## Open questions
-- **With `:center`, should an inner snap point keep the target's middle on the screen?** The rule is
-  for each area and its own part, so we take it that it needn't. A panel that's 100 tall may snap with
-  the middle of a long target on its very edge. An area around it that's 50 tall then centers what the
-  panel shows, and cuts that middle off. Without the snap point it would show.
+- **Is an area's own room part of "the room that I asked for" in rule 12?** An area uses the larger of
+  the two on each side, and only then shares what's spare, so we take it that it is. With 41 spare, a
+  request for 30 at the bottom gets it all. But if the area has 50 of its own at the top, the two sides
+  share, and the bottom gets 20.
 
 ## Rules that must always hold
 1. No area is ever scrolled past either end of its range.
-2. In nearest mode, if I can already see all of the target, nothing moves.
-3. Asking a second time moves nothing.
+2. In nearest mode, if I can already see all of the target, nothing moves, however little room it has.
+3. Asking a second time moves nothing, with any room.
 4. If some way of scrolling would show me the whole target, I get to see the whole target. No snap
    point, toolbar or keyboard hides it.
 5. What's reported as visible is just what I can see.
@@ -17,15 +17,19 @@
    more of it in that area, or it can't show any of it. There are two exceptions, both for an area
    whose part of the target is longer than its opening, as README.md uses those words. Start and end
    pay no heed to its snap points, and center only heeds those that leave the exact middle of the part
-   in the opening, or on its very edge.
-7. Start, center and end put the target as near to that place as the range and snap points allow, and
-   nearest moves each area as little as they allow.
+   in the opening, or on its very edge. Lack of room never rules out a snap point.
+7. Of the offsets that the range and snap points allow, an area that scrolls keeps those that fall short
+   of the room by the least. Of those, start, center and end put the target as near to that place as
+   they can, and nearest moves the area as little as it can.
 8. Nearest on one axis leaves that axis alone if the target is in view along it, whatever the other
    axis does.
 9. When I ask for the start or the end of a target that's too long to show, a snap point never leaves
    me farther from that edge than I'd be without it. That goes by which piece of the target I see. An
    outer area with room for all of its part still snaps, which only moves that piece on the screen.
 10. Passing over a snap point never shows me less of a target.
+11. Asking for room never shows me less of the target, in width or in height.
+12. An area gives me all the room that I asked for whenever an offset in range would, unless it lands on
+    a snap point or nearest leaves it alone.
 
 ## Other rules
 - An offset that's out of range, as in a rubber-band overscroll, is first pulled to the nearer end,
@@ -35,6 +39,9 @@
 - What a snap point shows is measured in its own area, and not on the screen. A panel that could show
   all 80 of a target passes over a snap point that shows 60, even if the area around it only has room
   for 50. Nearest likewise moves that panel to show all 80.
+- Center goes by each area's own part. A panel that's 100 tall may snap with the middle of a long target
+  on its very edge. An area around it that's 50 tall then centers what the panel shows, and cuts that
+  middle off.
 - An area that can't show any of the target goes as near as it can, snap point or not.
 - An inner area doesn't give way so that an outer one can snap or move less. So a pager can be left
   between two pages, when the list inside it could have scrolled farther instead.

@@ -119,7 +119,7 @@ movement from there. So an area that nearest mode "leaves alone" may have been p
 no snap point. Snapping and least movement are proved area by area, from the inside out. They aren't
 promised of the chain as a whole: other offsets may move less in total, or let more areas snap. And
 `:center` goes by the middle of each area's own part, so an outer area may still cut off the target's
-middle. See the open question in NOTES.md.
+middle.
 
 ## What's only tested
 That both alignments default to `:nearest`, that a chain of 200,000 areas or a million snap points is
