@@ -10,7 +10,7 @@ must not panic
 
 import ./chain
 import ./span { Span }
-import ./track { Track }
+import ./track { Room, Track }
 
 // These go up to 2^53, and a Length can't be negative.
 pub type Coordinate = span.Coordinate
@@ -22,7 +22,7 @@ pub data Extent { width: Length, height: Length }
 pub data Rect { x: Coordinate = 0, y: Coordinate = 0, width: Length, height: Length }
   where x + width <= span.limit and y + height <= span.limit
 
-// How far toolbars, a keyboard and the like reach in from each edge of a viewport.
+// A length for each side of the screen, such as how far a toolbar or a keyboard reaches in.
 pub data Insets { top: Length = 0, right: Length = 0, bottom: Length = 0, left: Length = 0 }
 
 pub data Area {
@@ -39,6 +39,8 @@ pub data Area {
   // The offsets that the area prefers to rest at, in any order.
   snaps_x: List<Coordinate> = [],
   snaps_y: List<Coordinate> = [],
+  // The gaps that the area tries to leave around any target that it scrolls to.
+  room: Insets = Insets {},
 }
 
 // How much of a target can be seen. A part is in the same coordinates as the target.
@@ -99,6 +101,9 @@ pub fn visibility(areas: [Area], target: Rect) -> Visibility {
 internal fn x_span(rect: Rect) -> Span { Span { low: rect.x, high: rect.x + rect.width } }
 internal fn y_span(rect: Rect) -> Span { Span { low: rect.y, high: rect.y + rect.height } }
 
+internal fn x_room(room: Insets) -> Room { Room { low: room.left, high: room.right } }
+internal fn y_room(room: Insets) -> Room { Room { low: room.top, high: room.bottom } }
+
 internal fn x_track(area: Area) -> Track {
   Track {
     position: area.frame.x,
@@ -109,6 +114,7 @@ internal fn x_track(area: Area) -> Track {
     covered_high: area.covered.right,
     is_reversed: area.is_reversed_x,
     snaps: area.snaps_x,
+    room: x_room(area.room),
   }
 }
 
@@ -122,5 +128,6 @@ internal fn y_track(area: Area) -> Track {
     covered_high: area.covered.bottom,
     is_reversed: area.is_reversed_y,
     snaps: area.snaps_y,
+    room: y_room(area.room),
   }
 }

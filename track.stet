@@ -7,6 +7,9 @@ import ./span { Coordinate, Length, Span }
 
 pub type Alignment = nearest | start | center | end
 
+// The gaps to leave between a target and the two edges of a window.
+pub data Room { low: Length, high: Length }
+
 pub data Track {
   position: Coordinate,  // Where the viewport is, in the content of the next track out.
   viewport: Length,
@@ -16,6 +19,7 @@ pub data Track {
   covered_high: Length,
   is_reversed: Bool,
   snaps: List<Coordinate>,
+  room: Room,
 }
 
 pub fn Track.max_offset(self) -> Length { max(@content - @viewport, 0) }
@@ -75,6 +79,14 @@ fn Track.aligned_offsets(self, window: Window, target: Span) -> (Int, Int) {
   }
 }
 
+// Returns the room to leave at the start of a window and at its end. Each side can have half of
+// what's spare, and more if the other doesn't want it. The start's half has any odd unit.
+fn Track.share_room(self, spare: Length) -> (Length, Length) {
+  (start, end) = if @is_reversed { (@room.high, @room.low) } else { (@room.low, @room.high) }
+  start_share = min(start, max(spare.ceil_div(2), spare - end))
+  (start_share, min(end, spare - start_share))
+}
+
 // Returns the offset to scroll to. It always shows as much of the target as any offset would.
 pub fn Track.offset_for(self, window: Window, target: Span, alignment: Alignment) -> Length {
   // It ends on a snap point if it heeds one that shows as much, unless nearest leaves it alone.
@@ -104,8 +116,16 @@ pub fn Track.offset_for(self, window: Window, target: Span, alignment: Alignment
     :end => @in_range(at_end)
   }
 
+  // Room narrows those offsets from both ends. A higher one draws the target closer to the start.
+  (start_room, end_room) = @share_room(max(window.size() - target.size(), 0))
+  aim = Aim {
+    first: @in_range(min(at_start, at_end) + end_room),
+    last: @in_range(max(at_start, at_end) - start_room),
+    preferred,
+  }
+
   if alignment == :nearest or target.size() <= window.size() {
-    return @closest_snap(preferred, first, last) else preferred
+    return @best_snap(aim, first, last) else preferred.clamp(aim.first, aim.last)
   }
 
   // Many offsets fill the window with a longer target, and most hide the place that was asked for.
@@ -114,7 +134,7 @@ pub fn Track.offset_for(self, window: Window, target: Span, alignment: Alignment
   // The target's middle stays in the window for half a window either side of the exact center.
   lowest = (at_start + at_end - window.size()).ceil_div(2)
   highest = (at_start + at_end + window.size()).floor_div(2)
-  @closest_snap(preferred, max(first, lowest), min(last, highest)) else preferred
+  @best_snap(aim, max(first, lowest), min(last, highest)) else preferred
 }
 
 spec fn Track.amount_shown(self, window: Window, target: Span, offset: Length) -> Int? {
@@ -129,31 +149,41 @@ spec fn Track.heeds(self, window: Window, target: Span, alignment: Alignment, at
     or (alignment == :center and 2 * shown.low <= target.low + target.high <= 2 * shown.high)
 }
 
-// Returns the snap point from first to last that's closest to an offset, or the lower one of a tie.
-// A snap point that's out of range stands for the end of the range, as the last cards of a carousel
-// usually do.
-fn Track.closest_snap(self, preferred: Length, first: Int, last: Int) -> Length? {
+// Returns the snap point from first to last that best meets an aim. A snap point that's out of
+// range stands for the end of the range, as the last cards of a carousel usually do.
+fn Track.best_snap(self, aim: Aim, first: Int, last: Int) -> Length? {
   spec allowed = @snaps.map(snap => @in_range(snap)).filter(offset => first <= offset <= last)
 
   claim if result is some(best) {
-    allowed.has(best) and every offset in allowed { not is_closer(offset, best, preferred) }
+    allowed.has(best) and every offset in allowed { not aim.prefers(offset, best) }
   } else {
     allowed.is_empty()
   }
 
-  var closest: Length? = none
+  var chosen: Length? = none
   for snap in @snaps {
     offset = @in_range(snap)
     if offset < first or offset > last { continue }
-    if closest is some(best) and not is_closer(offset, best, preferred) { continue }
-    closest = offset
+    if chosen is some(best) and not aim.prefers(offset, best) { continue }
+    chosen = offset
   }
 
-  closest
+  chosen
 }
 
-fn is_closer(offset: Length, rival: Length, preferred: Length) -> Bool {
-  distance = (offset - preferred).abs()
-  rival_distance = (rival - preferred).abs()
+// The offsets from first to last leave the most room. The preferred one is what the alignment asks
+// for without room. It may lie outside them, and moving it in would change how ties are broken.
+data Aim { first: Length, last: Length, preferred: Length }
+
+// Returns how much less room an offset leaves than the best ones do.
+fn Aim.room_lost(self, offset: Length) -> Int { max(@first - offset, 0) + max(offset - @last, 0) }
+
+// The offset with more room wins, then the closer one, and then the lower one.
+fn Aim.prefers(self, offset: Length, rival: Length) -> Bool {
+  (lost, rival_lost) = (@room_lost(offset), @room_lost(rival))
+  if lost != rival_lost { return lost < rival_lost }
+
+  distance = (offset - @preferred).abs()
+  rival_distance = (rival - @preferred).abs()
   distance < rival_distance or (distance == rival_distance and offset < rival)
 }

@@ -18,6 +18,8 @@ data Line {
   covered_high: Int,
   is_reversed: Bool,
   snaps: List<Coordinate>,
+  room_low: Int,
+  room_high: Int,
   // How much more of each side, past its cover, the outer areas could never show.
   lost_low: Int = 0,
   lost_high: Int = 0,
@@ -26,6 +28,8 @@ data Line {
 data Goal { at: Int, size: Int, alignment: Alignment }
 
 fn between(edit rng: Rng, low: Int, high: Int) -> Int { low + rng.below(high - low + 1) }
+
+fn random_room(edit rng: Rng) -> Int { max(between(edit rng, -6, 6), 0) }
 
 fn random_line(edit rng: Rng) -> Line {
   viewport = if rng.below(20) == 0 { 0 } else { between(edit rng, 3, 9) }
@@ -41,6 +45,8 @@ fn random_line(edit rng: Rng) -> Line {
     covered_high: max(between(edit rng, -3, 3), 0),
     is_reversed: rng.below(2) == 0,
     snaps,
+    room_low: random_room(edit rng),
+    room_high: random_room(edit rng),
   }
 }
 
@@ -72,6 +78,7 @@ fn areas_of(xs: [Line], ys: [Line]) -> List<Area> {
       is_reversed_y: y.is_reversed,
       snaps_x: x.snaps,
       snaps_y: y.snaps,
+      room: Insets { top: y.room_low, right: x.room_high, bottom: y.room_high, left: x.room_low },
     }
   })
 }
@@ -188,6 +195,29 @@ fn is_heeded(line: Line, snap: Int, goal: Goal) -> Bool {
   }
 }
 
+// Deals out the spare space a unit at a time, to each side that wants more, from the start's side.
+fn shared_room(line: Line, goal: Goal) -> List<Int> {
+  wanted = [line.room_low, line.room_high]
+  var given: List<Int> = [0, 0], side = if line.is_reversed { 1 } else { 0 }
+  for _ in 0..max(line.high_edge() - line.low_edge() - goal.size, 0) {
+    if given[side] == wanted[side] { side = 1 - side }
+    if given[side] < wanted[side] { given[side] += 1 }
+    side = 1 - side
+  }
+
+  given
+}
+
+// Counts the units of room, on both sides of the target, that an offset draws outside the opening.
+fn shortfall(line: Line, offset: Int, goal: Goal) -> Int {
+  room = shared_room(line, goal)
+  before = Goal { ..goal, at: goal.at - room[0], size: room[0] }
+  after = Goal { ..goal, at: goal.at + goal.size, size: room[1] }
+  [before, after]
+    .filter(gap => gap.size > 0)
+    .sum(gap => gap.size - seen_units([line], [offset], gap).size)
+}
+
 // Returns none if no offset shows any of the target.
 fn expected_offset(line: Line, goal: Goal) -> Int? {
   most = most_units([line], [], goal)
@@ -202,7 +232,8 @@ fn expected_offset(line: Line, goal: Goal) -> Int? {
   preferred = try best.min_by(offset => misalignment(line, offset, goal))
   snaps = line.snaps.map(snap => snap.clamp(0, line.last_offset()))
   snapped = best.filter(offset => snaps.has(offset) and is_heeded(line, offset, goal))
-  snapped.min_by(offset => (offset - preferred).abs()) else preferred
+  left = if snapped.is_empty() { best } else { snapped }
+  left.min_by(offset => (shortfall(line, offset, goal), (offset - preferred).abs()))
 }
 
 test "one area picks the offset that a search picks" (seed: u32) {
