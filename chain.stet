@@ -2,7 +2,7 @@
 part proofs/chain
 
 import ./span { Length, Span, everywhere }
-import ./track { Alignment, Track, Window }
+import ./track { Request, Track, Window }
 
 // Returns the part of the target that shows through every track, at the offsets that they have.
 pub fn visible_part(tracks: [Track], target: Span) -> Span? {
@@ -20,20 +20,20 @@ pub fn visible_part(tracks: [Track], target: Span) -> Span? {
 
 // Returns each track's new offset. It works outward, and each track is given the part of the target
 // that the one before it shows.
-pub fn scroll(tracks: [Track], target: Span, alignment: Alignment) -> List<Length> {
+pub fn scroll(tracks: [Track], target: Span, request: Request) -> List<Length> {
   claim result.size == tracks.size
   claim every i in 0..tracks.size { result[i] <= tracks[i].max_offset() }
-  claim every i in 0..tracks.size { result[i] == offset_at(tracks, target, alignment, i) }
+  claim every i in 0..tracks.size { result[i] == offset_at(tracks, target, request, i) }
 
   windows = usable_windows(tracks)
   var offsets = List<Length>(), carried: Span? = target
   for i, track in tracks {
     invariant offsets.size == i
     invariant every j in 0..i { offsets[j] <= tracks[j].max_offset() }
-    invariant every j in 0..i { offsets[j] == offset_at(tracks, target, alignment, j) }
-    invariant carried == carried_to(tracks, target, alignment, i)
+    invariant every j in 0..i { offsets[j] == offset_at(tracks, target, request, j) }
+    invariant carried == carried_to(tracks, target, request, i)
 
-    step = step_outward(track, windows[i], carried, alignment)
+    step = step_outward(track, windows[i], carried, request)
     offsets.push(step.offset)
     carried = step.carried
   }
@@ -61,9 +61,9 @@ fn usable_windows(tracks: [Track]) -> List<Window?> {
 
 data Step { offset: Length, carried: Span? }
 
-fn step_outward(track: Track, window: Window?, carried: Span?, alignment: Alignment) -> Step {
+fn step_outward(track: Track, window: Window?, carried: Span?, request: Request) -> Step {
   if window is some(opening) and carried is some(part) {
-    offset = track.offset_for(opening, part, alignment)
+    offset = track.offset_for(opening, part, request)
     Step { offset, carried: track.carry(opening, offset, part) }
   } else {
     // There's nothing to show, or nowhere to show it.
@@ -94,16 +94,16 @@ pub spec fn window_at(tracks: [Track], i: Int) -> Window? {
 }
 
 // The part of the target that arrives at track i.
-pub spec fn carried_to(tracks: [Track], target: Span, alignment: Alignment, i: Int) -> Span? {
+pub spec fn carried_to(tracks: [Track], target: Span, request: Request, i: Int) -> Span? {
   decreases i
 
   inner = tracks.get(i - 1) else return target
-  carried = carried_to(tracks, target, alignment, i - 1)
-  step_outward(inner, window_at(tracks, i - 1), carried, alignment).carried
+  carried = carried_to(tracks, target, request, i - 1)
+  step_outward(inner, window_at(tracks, i - 1), carried, request).carried
 }
 
-pub spec fn offset_at(tracks: [Track], target: Span, alignment: Alignment, i: Int) -> Int {
+pub spec fn offset_at(tracks: [Track], target: Span, request: Request, i: Int) -> Int {
   track = tracks.get(i) else return 0
-  carried = carried_to(tracks, target, alignment, i)
-  step_outward(track, window_at(tracks, i), carried, alignment).offset
+  carried = carried_to(tracks, target, request, i)
+  step_outward(track, window_at(tracks, i), carried, request).offset
 }

@@ -10,7 +10,7 @@ must not panic
 
 import ./chain
 import ./span { Span }
-import ./track { Room, Track }
+import ./track { Request, Room, Track }
 
 // These go up to 2^53, and a Length can't be negative.
 pub type Coordinate = span.Coordinate
@@ -39,7 +39,7 @@ pub data Area {
   // The offsets that the area prefers to rest at, in any order.
   snaps_x: List<Coordinate> = [],
   snaps_y: List<Coordinate> = [],
-  // The gaps that the area tries to leave around any target that it scrolls to.
+  // The gaps that the area tries to leave around any target, unless a request asks for more.
   room: Insets = Insets {},
 }
 
@@ -53,25 +53,29 @@ pub type Alignment = track.Alignment
 // The new offsets, in the order of the areas, and what can be seen once they've been applied.
 pub data Outcome { offsets: List<Point>, visibility: Visibility }
 
-// Works out where each area should scroll to, to show as much of the target as it can.
+// Works out where each area should scroll to, to show as much of the target as it can. Each
+// area tries to leave room around the target, but never at the cost of showing less of it.
 pub fn scroll_into_view(
   areas: [Area],
   target: Rect,
   horizontal: Alignment = :nearest,
   vertical: Alignment = :nearest,
+  room: Insets = Insets {},
 ) -> Outcome {
   claim terminates
   claim result.offsets.size == areas.size
   claim every i in 0..areas.size { is_in_range(areas[i], result.offsets[i]) }
   claim every i in 0..areas.size {
-    result.offsets[i].x == chain.offset_at(areas.map(x_track), x_span(target), horizontal, i)
-      and result.offsets[i].y == chain.offset_at(areas.map(y_track), y_span(target), vertical, i)
+    result.offsets[i].x
+        == chain.offset_at(areas.map(x_track), x_span(target), x_request(horizontal, room), i)
+      and result.offsets[i].y
+        == chain.offset_at(areas.map(y_track), y_span(target), y_request(vertical, room), i)
   }
 
   claim result.visibility == visibility(with_offsets(areas, result.offsets), target)
 
-  xs = chain.scroll(areas.map(x_track), x_span(target), horizontal)
-  ys = chain.scroll(areas.map(y_track), y_span(target), vertical)
+  xs = chain.scroll(areas.map(x_track), x_span(target), x_request(horizontal, room))
+  ys = chain.scroll(areas.map(y_track), y_span(target), y_request(vertical, room))
   offsets = List.filled_by(areas.size, i => Point { x: xs[i], y: ys[i] })
   Outcome { offsets, visibility: visibility(with_offsets(areas, offsets), target) }
 }
@@ -101,8 +105,16 @@ pub fn visibility(areas: [Area], target: Rect) -> Visibility {
 internal fn x_span(rect: Rect) -> Span { Span { low: rect.x, high: rect.x + rect.width } }
 internal fn y_span(rect: Rect) -> Span { Span { low: rect.y, high: rect.y + rect.height } }
 
-internal fn x_room(room: Insets) -> Room { Room { low: room.left, high: room.right } }
-internal fn y_room(room: Insets) -> Room { Room { low: room.top, high: room.bottom } }
+fn x_room(room: Insets) -> Room { Room { low: room.left, high: room.right } }
+fn y_room(room: Insets) -> Room { Room { low: room.top, high: room.bottom } }
+
+internal fn x_request(alignment: Alignment, room: Insets) -> Request {
+  Request { alignment, room: x_room(room) }
+}
+
+internal fn y_request(alignment: Alignment, room: Insets) -> Request {
+  Request { alignment, room: y_room(room) }
+}
 
 internal fn x_track(area: Area) -> Track {
   Track {

@@ -3,15 +3,15 @@ part proofs/proved
 
 import ./chain { carried_to, offset_at, seen_from, window_at }
 import ./intoview {
-  Alignment, Area, Point, Rect, is_in_range, scroll_into_view, visibility, with_offsets, x_span,
-  x_track, y_span, y_track,
+  Alignment, Area, Insets, Point, Rect, is_in_range, scroll_into_view, visibility, with_offsets,
+  x_request, x_span, x_track, y_request, y_span, y_track,
 }
 import ./meaning {
   Axis, Stretch, View, along, also_shows_all, are_allowed, differ_in_snaps, is_clear, is_in_view,
   line_of, opening_of, part_in, stretch_of, view_of,
 }
 import ./span { Span }
-import ./track { Track, Window }
+import ./track { Request, Track, Window }
 
 // What it means to be seen, written without any of the package's code: a rectangle in the content
 // of area i is drawn clear of the covers of that area, and of each one outside it.
@@ -109,31 +109,44 @@ pub proof fn asking_twice_changes_nothing(
   target: Rect,
   horizontal: Alignment,
   vertical: Alignment,
+  room: Insets,
 ) {
-  spec first = scroll_into_view(areas, target, horizontal, vertical)
+  spec first = scroll_into_view(areas, target, horizontal, vertical, room)
   spec scrolled = with_offsets(areas, first.offsets)
 
-  claim scroll_into_view(scrolled, target, horizontal, vertical).offsets == first.offsets
+  claim scroll_into_view(scrolled, target, horizontal, vertical, room).offsets == first.offsets
 
   prove every i in 0..areas.size {
-    scroll_into_view(scrolled, target, horizontal, vertical).offsets[i] == first.offsets[i]
+    scroll_into_view(scrolled, target, horizontal, vertical, room).offsets[i] == first.offsets[i]
   } by {
-    chain.settles(areas.map(x_track), scrolled.map(x_track), x_span(target), horizontal, i)
-    chain.settles(areas.map(y_track), scrolled.map(y_track), y_span(target), vertical, i)
+    chain.settles(
+      areas.map(x_track),
+      scrolled.map(x_track),
+      x_span(target),
+      x_request(horizontal, room),
+      i,
+    )
+    chain.settles(
+      areas.map(y_track),
+      scrolled.map(y_track),
+      y_span(target),
+      y_request(vertical, room),
+      i,
+    )
   }
 }
 
 // In nearest mode, a target that's already fully visible moves nothing.
-pub proof fn visible_target_moves_nothing(areas: [Area], target: Rect) {
+pub proof fn visible_target_moves_nothing(areas: [Area], target: Rect, room: Insets) {
   require every area in areas { is_in_range(area, area.offset) }
   require visibility(areas, target) == :whole
 
   claim every i in 0..areas.size {
-    scroll_into_view(areas, target, :nearest, :nearest).offsets[i] == areas[i].offset
+    scroll_into_view(areas, target, :nearest, :nearest, room).offsets[i] == areas[i].offset
   }
 
-  chain.stays(areas.map(x_track), x_span(target), 0)
-  chain.stays(areas.map(y_track), y_span(target), 0)
+  chain.stays(areas.map(x_track), x_span(target), x_request(:nearest, room), 0)
+  chain.stays(areas.map(y_track), y_span(target), y_request(:nearest, room), 0)
 }
 
 // Nearest mode on one axis leaves that axis alone if the target is in view along it, whatever the
@@ -143,10 +156,11 @@ pub proof fn nearest_leaves_its_axis_alone(
   target: Rect,
   horizontal: Alignment,
   vertical: Alignment,
+  room: Insets,
   axis: Axis,
 ) {
   spec before = areas.map(area => area.offset)
-  spec after = scroll_into_view(areas, target, horizontal, vertical).offsets
+  spec after = scroll_into_view(areas, target, horizontal, vertical, room).offsets
 
   require (if axis == :x { horizontal } else { vertical }) == :nearest
   require are_allowed(areas, before, axis)
@@ -156,7 +170,7 @@ pub proof fn nearest_leaves_its_axis_alone(
 
   units = clear_units(areas, before, axis, 0, stretch_of(target, axis))
   clear_is_seen(areas, before, axis, 0, units)
-  chain.stays(tracks_of(areas, axis), span_of(target, axis), 0)
+  chain.stays(tracks_of(areas, axis), span_of(target, axis), request_of(:nearest, room, axis), 0)
 }
 
 // No offsets in range show more of the target, in width or in height. So if any show all of it,
@@ -166,12 +180,13 @@ pub proof fn no_offsets_show_more(
   target: Rect,
   horizontal: Alignment,
   vertical: Alignment,
+  room: Insets,
   other: [Point],
 ) {
   require other.size == areas.size
   require every i in 0..areas.size { is_in_range(areas[i], other[i]) }
 
-  spec outcome = scroll_into_view(areas, target, horizontal, vertical)
+  spec outcome = scroll_into_view(areas, target, horizontal, vertical, room)
 
   claim match visibility(with_offsets(areas, other), target) {
     :hidden => true
@@ -189,14 +204,14 @@ pub proof fn no_offsets_show_more(
     scrolled.map(x_track),
     moved.map(x_track),
     x_span(target),
-    horizontal,
+    x_request(horizontal, room),
   )
   chain.shows_the_most(
     areas.map(y_track),
     scrolled.map(y_track),
     moved.map(y_track),
     y_span(target),
-    vertical,
+    y_request(vertical, room),
   )
 }
 
@@ -207,13 +222,14 @@ pub proof fn each_area_shows_the_most(
   target: Rect,
   horizontal: Alignment,
   vertical: Alignment,
+  room: Insets,
   axis: Axis,
   i: Int,
   rival: Int,
 ) {
   require 0 <= i < areas.size and line_of(areas[i], axis).allows(rival)
 
-  spec offsets = scroll_into_view(areas, target, horizontal, vertical).offsets
+  spec offsets = scroll_into_view(areas, target, horizontal, vertical, room).offsets
   spec landed = along(offsets[i], axis)
 
   claim if view_of(areas, offsets, axis, target, i) is some(view) {
@@ -222,7 +238,7 @@ pub proof fn each_area_shows_the_most(
     landed == line_of(areas[i], axis).current()
   }
 
-  lands_as_its_track(areas, target, horizontal, vertical, axis, i)
+  lands_as_its_track(areas, target, horizontal, vertical, room, axis, i)
 }
 
 // If a snap point that the area heeds would show as much, it lands on one that it heeds, unless
@@ -233,13 +249,14 @@ pub proof fn each_area_snaps(
   target: Rect,
   horizontal: Alignment,
   vertical: Alignment,
+  room: Insets,
   axis: Axis,
   i: Int,
   snap: Int,
 ) {
   require 0 <= i < areas.size and line_of(areas[i], axis).snaps_at(snap)
 
-  spec offsets = scroll_into_view(areas, target, horizontal, vertical).offsets
+  spec offsets = scroll_into_view(areas, target, horizontal, vertical, room).offsets
   spec landed = along(offsets[i], axis)
   spec alignment = if axis == :x { horizontal } else { vertical }
 
@@ -249,10 +266,11 @@ pub proof fn each_area_snaps(
     view.heeds(landed, alignment) or (alignment == :nearest and landed == view.line.current())
   }
 
-  lands_as_its_track(areas, target, horizontal, vertical, axis, i)
+  lands_as_its_track(areas, target, horizontal, vertical, room, axis, i)
+  request = request_of(alignment, room, axis)
   if window_at(tracks_of(areas, axis), i) is some(window)
-      and carried_to(tracks_of(areas, axis), span_of(target, axis), alignment, i) is some(part) {
-    track_snaps(areas[i], axis, window, part, alignment, snap)
+      and carried_to(tracks_of(areas, axis), span_of(target, axis), request, i) is some(part) {
+    track_snaps(areas[i], axis, window, part, alignment, room, snap)
   }
 }
 
@@ -263,13 +281,14 @@ pub proof fn no_good_snap_is_missed(
   target: Rect,
   horizontal: Alignment,
   vertical: Alignment,
+  room: Insets,
   axis: Axis,
   i: Int,
   other: [Point],
 ) {
   require 0 <= i < areas.size
 
-  spec offsets = scroll_into_view(areas, target, horizontal, vertical).offsets
+  spec offsets = scroll_into_view(areas, target, horizontal, vertical, room).offsets
   spec landed = along(offsets[i], axis)
   spec alignment = if axis == :x { horizontal } else { vertical }
   spec line = line_of(areas[i], axis)
@@ -279,7 +298,7 @@ pub proof fn no_good_snap_is_missed(
     line.snaps_at(landed) or (alignment == :nearest and landed == line.current())
   } by {
     other_shows_the_part(areas, offsets, other, axis, target, i)
-    each_area_snaps(areas, target, horizontal, vertical, axis, i, along(other[i], axis))
+    each_area_snaps(areas, target, horizontal, vertical, room, axis, i, along(other[i], axis))
   }
 }
 
@@ -290,13 +309,14 @@ pub proof fn each_area_is_aligned(
   target: Rect,
   horizontal: Alignment,
   vertical: Alignment,
+  room: Insets,
   axis: Axis,
   i: Int,
   rival: Int,
 ) {
   require 0 <= i < areas.size and line_of(areas[i], axis).allows(rival)
 
-  spec offsets = scroll_into_view(areas, target, horizontal, vertical).offsets
+  spec offsets = scroll_into_view(areas, target, horizontal, vertical, room).offsets
   spec landed = along(offsets[i], axis)
   spec alignment = if axis == :x { horizontal } else { vertical }
   spec found = view_of(areas, offsets, axis, target, i)
@@ -319,10 +339,11 @@ pub proof fn each_area_is_aligned(
     view.shown(landed) > view.shown(view.line.current())
   }
 
-  lands_as_its_track(areas, target, horizontal, vertical, axis, i)
+  lands_as_its_track(areas, target, horizontal, vertical, room, axis, i)
+  request = request_of(alignment, room, axis)
   if window_at(tracks_of(areas, axis), i) is some(window)
-      and carried_to(tracks_of(areas, axis), span_of(target, axis), alignment, i) is some(part) {
-    track_is_aligned(areas[i], axis, window, part, alignment, rival)
+      and carried_to(tracks_of(areas, axis), span_of(target, axis), request, i) is some(part) {
+    track_is_aligned(areas[i], axis, window, part, alignment, room, rival)
   }
 }
 
@@ -334,13 +355,14 @@ pub proof fn no_better_landing_is_missed(
   target: Rect,
   horizontal: Alignment,
   vertical: Alignment,
+  room: Insets,
   axis: Axis,
   i: Int,
   other: [Point],
 ) {
   require 0 <= i < areas.size and other.size == areas.size
 
-  spec offsets = scroll_into_view(areas, target, horizontal, vertical).offsets
+  spec offsets = scroll_into_view(areas, target, horizontal, vertical, room).offsets
   spec landed = along(offsets[i], axis)
   spec rival = along(other[i], axis)
   spec alignment = if axis == :x { horizontal } else { vertical }
@@ -356,7 +378,7 @@ pub proof fn no_better_landing_is_missed(
     }
   } by {
     other_shows_the_part(areas, offsets, other, axis, target, i)
-    each_area_is_aligned(areas, target, horizontal, vertical, axis, i, rival)
+    each_area_is_aligned(areas, target, horizontal, vertical, room, axis, i, rival)
   }
 }
 
@@ -367,13 +389,14 @@ pub proof fn each_area_has_one_offset(
   target: Rect,
   horizontal: Alignment,
   vertical: Alignment,
+  room: Insets,
   axis: Axis,
   i: Int,
   other: Int,
 ) {
   require 0 <= i < areas.size and line_of(areas[i], axis).allows(other)
 
-  spec offsets = scroll_into_view(areas, target, horizontal, vertical).offsets
+  spec offsets = scroll_into_view(areas, target, horizontal, vertical, room).offsets
   spec landed = along(offsets[i], axis)
   spec alignment = if axis == :x { horizontal } else { vertical }
 
@@ -382,10 +405,10 @@ pub proof fn each_area_has_one_offset(
       and (other == landed or not view.meets_rules(other, landed, alignment))
   } by {
     line = line_of(areas[i], axis)
-    each_area_shows_the_most(areas, target, horizontal, vertical, axis, i, other)
-    each_area_is_aligned(areas, target, horizontal, vertical, axis, i, other)
+    each_area_shows_the_most(areas, target, horizontal, vertical, room, axis, i, other)
+    each_area_is_aligned(areas, target, horizontal, vertical, room, axis, i, other)
     if line.snaps_at(other) {
-      each_area_snaps(areas, target, horizontal, vertical, axis, i, other)
+      each_area_snaps(areas, target, horizontal, vertical, room, axis, i, other)
     }
   }
 }
@@ -397,6 +420,7 @@ pub proof fn snaps_hide_no_edge(
   target: Rect,
   horizontal: Alignment,
   vertical: Alignment,
+  room: Insets,
   axis: Axis,
   other: [Area],
 ) {
@@ -404,8 +428,8 @@ pub proof fn snaps_hide_no_edge(
   require stretch_of(target, axis).low < stretch_of(target, axis).high
   require differ_in_snaps(areas, other, axis)
 
-  spec outcome = scroll_into_view(areas, target, horizontal, vertical)
-  spec rival = scroll_into_view(other, target, horizontal, vertical)
+  spec outcome = scroll_into_view(areas, target, horizontal, vertical, room)
+  spec rival = scroll_into_view(other, target, horizontal, vertical, room)
 
   claim outcome.visibility == rival.visibility
 
@@ -420,7 +444,7 @@ pub proof fn snaps_hide_no_edge(
     tracks_of(other, axis),
     tracks_of(moved, axis),
     span_of(target, axis),
-    if axis == :x { horizontal } else { vertical },
+    request_of(if axis == :x { horizontal } else { vertical }, room, axis),
     0,
   )
 }

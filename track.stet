@@ -10,6 +10,9 @@ pub type Alignment = nearest | start | center | end
 // The gaps to leave between a target and the two edges of a window.
 pub data Room { low: Length, high: Length }
 
+// How a caller wants the target placed along one axis.
+pub data Request { alignment: Alignment, room: Room }
+
 pub data Track {
   position: Coordinate,  // Where the viewport is, in the content of the next track out.
   viewport: Length,
@@ -81,24 +84,26 @@ fn Track.aligned_offsets(self, window: Window, target: Span) -> (Int, Int) {
 
 // Returns the room to leave at the start of a window and at its end. Each side can have half of
 // what's spare, and more if the other doesn't want it. The start's half has any odd unit.
-fn Track.share_room(self, spare: Length) -> (Length, Length) {
-  (start, end) = if @is_reversed { (@room.high, @room.low) } else { (@room.low, @room.high) }
+fn Track.share_room(self, requested: Room, spare: Length) -> (Length, Length) {
+  (low, high) = (max(@room.low, requested.low), max(@room.high, requested.high))
+  (start, end) = if @is_reversed { (high, low) } else { (low, high) }
   start_share = min(start, max(spare.ceil_div(2), spare - end))
   (start_share, min(end, spare - start_share))
 }
 
 // Returns the offset to scroll to. It always shows as much of the target as any offset would.
-pub fn Track.offset_for(self, window: Window, target: Span, alignment: Alignment) -> Length {
+pub fn Track.offset_for(self, window: Window, target: Span, request: Request) -> Length {
   // It ends on a snap point if it heeds one that shows as much, unless nearest leaves it alone.
   claim if @amount_shown(window, target, result) is some(amount) {
-    (alignment == :nearest and result == @in_range(@offset))
+    (request.alignment == :nearest and result == @in_range(@offset))
       or @snaps.any(snap => @in_range(snap) == result)
       or every snap in @snaps {
         (@amount_shown(window, target, @in_range(snap)) else -1) < amount
-          or not @heeds(window, target, alignment, @in_range(snap))
+          or not @heeds(window, target, request.alignment, @in_range(snap))
       }
   }
 
+  alignment = request.alignment
   (at_start, at_end) = @aligned_offsets(window, target)
 
   // Between those two, either the window holds the target or the target fills the window. So the
@@ -117,7 +122,7 @@ pub fn Track.offset_for(self, window: Window, target: Span, alignment: Alignment
   }
 
   // Room narrows those offsets from both ends. A higher one draws the target closer to the start.
-  (start_room, end_room) = @share_room(max(window.size() - target.size(), 0))
+  (start_room, end_room) = @share_room(request.room, max(window.size() - target.size(), 0))
   aim = Aim {
     first: @in_range(min(at_start, at_end) + end_room),
     last: @in_range(max(at_start, at_end) - start_room),

@@ -12,11 +12,10 @@ pub spec fn is_scrolled(
   tracks: [Track],
   scrolled: [Track],
   target: Span,
-  alignment: Alignment,
+  request: Request,
 ) -> Bool {
-  is_same_layout(tracks, scrolled) and every i in 0..tracks.size {
-    scrolled[i].offset == offset_at(tracks, target, alignment, i)
-  }
+  is_same_layout(tracks, scrolled)
+    and every i in 0..tracks.size { scrolled[i].offset == offset_at(tracks, target, request, i) }
 }
 
 proof fn reach_ignores_offsets(tracks: [Track], other: [Track], i: Int) {
@@ -33,33 +32,26 @@ proof fn step_settles(
   moved: Track,
   window: Window?,
   carried: Span?,
-  alignment: Alignment,
+  request: Request,
 ) {
-  require moved == Track { ..track, offset: step_outward(track, window, carried, alignment).offset }
+  require moved == Track { ..track, offset: step_outward(track, window, carried, request).offset }
 
-  claim step_outward(moved, window, carried, alignment)
-    == step_outward(track, window, carried, alignment)
+  claim step_outward(moved, window, carried, request)
+    == step_outward(track, window, carried, request)
 }
 
 // A second pass gives each track the same window and the same part of the target as the first.
-pub proof fn settles(
-  tracks: [Track],
-  scrolled: [Track],
-  target: Span,
-  alignment: Alignment,
-  i: Int,
-) {
-  require is_scrolled(tracks, scrolled, target, alignment) and 0 <= i < tracks.size
+pub proof fn settles(tracks: [Track], scrolled: [Track], target: Span, request: Request, i: Int) {
+  require is_scrolled(tracks, scrolled, target, request) and 0 <= i < tracks.size
   decreases i
 
-  claim offset_at(scrolled, target, alignment, i) == offset_at(tracks, target, alignment, i)
-  claim carried_to(scrolled, target, alignment, i + 1)
-    == carried_to(tracks, target, alignment, i + 1)
+  claim offset_at(scrolled, target, request, i) == offset_at(tracks, target, request, i)
+  claim carried_to(scrolled, target, request, i + 1) == carried_to(tracks, target, request, i + 1)
 
-  if i > 0 { settles(tracks, scrolled, target, alignment, i - 1) }
+  if i > 0 { settles(tracks, scrolled, target, request, i - 1) }
   reach_ignores_offsets(tracks, scrolled, i + 1)
-  carried = carried_to(tracks, target, alignment, i)
-  step_settles(tracks[i], scrolled[i], window_at(tracks, i), carried, alignment)
+  carried = carried_to(tracks, target, request, i)
+  step_settles(tracks[i], scrolled[i], window_at(tracks, i), carried, request)
 }
 
 pub spec fn are_in_range(tracks: [Track]) -> Bool {
@@ -87,19 +79,19 @@ proof fn seen_is_reachable(tracks: [Track], other: [Track], i: Int) {
 }
 
 // If what arrives at track i is all in view, then nearest mode moves nothing from there outward.
-pub proof fn stays(tracks: [Track], target: Span, i: Int) {
-  require are_in_range(tracks) and 0 <= i <= tracks.size
-  require contains(seen_from(tracks, i), carried_to(tracks, target, :nearest, i))
+pub proof fn stays(tracks: [Track], target: Span, request: Request, i: Int) {
+  require request.alignment == :nearest and are_in_range(tracks) and 0 <= i <= tracks.size
+  require contains(seen_from(tracks, i), carried_to(tracks, target, request, i))
   decreases tracks.size - i
 
-  claim every j in i..tracks.size { offset_at(tracks, target, :nearest, j) == tracks[j].offset }
+  claim every j in i..tracks.size { offset_at(tracks, target, request, j) == tracks[j].offset }
 
   if i < tracks.size {
     seen_is_reachable(tracks, tracks, i + 1)
 
     // What is seen is within reach, so this track already has the target in its window.
-    prove offset_at(tracks, target, :nearest, i) == tracks[i].offset
-    stays(tracks, target, i + 1)
+    prove offset_at(tracks, target, request, i) == tracks[i].offset
+    stays(tracks, target, request, i + 1)
   }
 }
 
@@ -111,13 +103,13 @@ proof fn keeps_size(
   scrolled: [Track],
   other: [Track],
   target: Span,
-  alignment: Alignment,
+  request: Request,
   size: Int,
   i: Int,
 ) {
-  spec carried = carried_to(tracks, target, alignment, i)
+  spec carried = carried_to(tracks, target, request, i)
 
-  require is_scrolled(tracks, scrolled, target, alignment) and 0 <= i <= tracks.size
+  require is_scrolled(tracks, scrolled, target, request) and 0 <= i <= tracks.size
   require is_same_layout(tracks, other) and are_in_range(other)
   require seen_from(other, i) is some(seen) and seen.size() >= size
   require shows(reach_from(tracks, i), carried, size)
@@ -128,9 +120,9 @@ proof fn keeps_size(
   if i < tracks.size {
     seen_is_reachable(tracks, other, i + 1)
     prove window_at(tracks, i) is some(window) and window.high - window.low >= size
-    prove carried_to(tracks, target, alignment, i + 1) is some(part) and part.size() >= size
-    prove contains(reach_from(tracks, i + 1), carried_to(tracks, target, alignment, i + 1))
-    keeps_size(tracks, scrolled, other, target, alignment, size, i + 1)
+    prove carried_to(tracks, target, request, i + 1) is some(part) and part.size() >= size
+    prove contains(reach_from(tracks, i + 1), carried_to(tracks, target, request, i + 1))
+    keeps_size(tracks, scrolled, other, target, request, size, i + 1)
   }
 }
 
@@ -139,9 +131,9 @@ pub proof fn shows_the_most(
   scrolled: [Track],
   other: [Track],
   target: Span,
-  alignment: Alignment,
+  request: Request,
 ) {
-  require is_scrolled(tracks, scrolled, target, alignment)
+  require is_scrolled(tracks, scrolled, target, request)
   require is_same_layout(tracks, other) and are_in_range(other)
 
   claim if visible_part(other, target) is some(rival) {
@@ -150,7 +142,7 @@ pub proof fn shows_the_most(
 
   if visible_part(other, target) is some(rival) {
     seen_is_reachable(tracks, other, 0)
-    keeps_size(tracks, scrolled, other, target, alignment, rival.size(), 0)
+    keeps_size(tracks, scrolled, other, target, request, rival.size(), 0)
   }
 }
 
@@ -192,30 +184,21 @@ proof fn step_cuts_alike(
   window: Window,
   part: Span,
   other_part: Span,
-  alignment: Alignment,
+  request: Request,
 ) {
-  require other == Track { ..track, snaps: other.snaps } and alignment is :start | :end
+  require other == Track { ..track, snaps: other.snaps } and request.alignment is :start | :end
   require are_alike(track.reach(window), part, other_part)
 
-  claim cut_off(track.content_in(window, track.offset_for(window, part, alignment)), part)
-    == cut_off(
-      other.content_in(window, other.offset_for(window, other_part, alignment)),
-      other_part,
-    )
+  claim cut_off(track.content_in(window, track.offset_for(window, part, request)), part)
+    == cut_off(other.content_in(window, other.offset_for(window, other_part, request)), other_part)
 }
 
 // What's cut off from track i outward is what that track cuts off, and then what the others do.
-proof fn cuts_add_up(
-  tracks: [Track],
-  scrolled: [Track],
-  target: Span,
-  alignment: Alignment,
-  i: Int,
-) {
-  spec carried = carried_to(tracks, target, alignment, i)
-  spec next = carried_to(tracks, target, alignment, i + 1)
+proof fn cuts_add_up(tracks: [Track], scrolled: [Track], target: Span, request: Request, i: Int) {
+  spec carried = carried_to(tracks, target, request, i)
+  spec next = carried_to(tracks, target, request, i + 1)
 
-  require is_scrolled(tracks, scrolled, target, alignment) and 0 <= i < tracks.size
+  require is_scrolled(tracks, scrolled, target, request) and 0 <= i < tracks.size
   require are_in_range(scrolled) and carried is some(part) and part.size() > 0
 
   claim if window_at(tracks, i) is some(window)
@@ -241,15 +224,17 @@ pub proof fn shows_alike(
   other: [Track],
   moved: [Track],
   target: Span,
-  alignment: Alignment,
+  request: Request,
   i: Int,
 ) {
-  spec carried = carried_to(tracks, target, alignment, i)
-  spec other_carried = carried_to(other, target, alignment, i)
+  spec carried = carried_to(tracks, target, request, i)
+  spec other_carried = carried_to(other, target, request, i)
 
-  require is_resnapped(tracks, other) and alignment is :start | :end and 0 <= i <= tracks.size
-  require is_scrolled(tracks, scrolled, target, alignment) and are_in_range(scrolled)
-  require is_scrolled(other, moved, target, alignment) and are_in_range(moved)
+  require is_resnapped(tracks, other)
+    and request.alignment is :start | :end
+    and 0 <= i <= tracks.size
+  require is_scrolled(tracks, scrolled, target, request) and are_in_range(scrolled)
+  require is_scrolled(other, moved, target, request) and are_in_range(moved)
   require are_alike(reach_from(tracks, i), carried, other_carried)
   decreases tracks.size - i
 
@@ -257,12 +242,12 @@ pub proof fn shows_alike(
 
   if i < tracks.size {
     reach_ignores_snaps(tracks, other, i + 1)
-    cuts_add_up(tracks, scrolled, target, alignment, i)
-    cuts_add_up(other, moved, target, alignment, i)
+    cuts_add_up(tracks, scrolled, target, request, i)
+    cuts_add_up(other, moved, target, request, i)
     if window_at(tracks, i) is some(window) and carried is some(a) and other_carried is some(b) {
-      step_cuts_alike(tracks[i], other[i], window, a, b, alignment)
+      step_cuts_alike(tracks[i], other[i], window, a, b, request)
       if cut_off(tracks[i].content_in(window, scrolled[i].offset), a) is not none {
-        shows_alike(tracks, scrolled, other, moved, target, alignment, i + 1)
+        shows_alike(tracks, scrolled, other, moved, target, request, i + 1)
       }
     }
   }

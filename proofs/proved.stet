@@ -16,6 +16,10 @@ spec fn span_of(rect: Rect, axis: Axis) -> Span {
   if axis == :x { x_span(rect) } else { y_span(rect) }
 }
 
+spec fn request_of(alignment: Alignment, room: Insets, axis: Axis) -> Request {
+  if axis == :x { x_request(alignment, room) } else { y_request(alignment, room) }
+}
+
 // The units that show, of a stretch that's in view.
 spec fn clear_units(areas: [Area], offsets: [Point], axis: Axis, i: Int, part: Stretch) -> Stretch {
   before = part.units(:before)
@@ -60,11 +64,10 @@ spec fn are_picked(
   offsets: [Point],
   axis: Axis,
   target: Rect,
-  alignment: Alignment,
+  request: Request,
 ) -> Bool {
   offsets.size == areas.size and every i in 0..areas.size {
-    along(offsets[i], axis)
-      == offset_at(tracks_of(areas, axis), span_of(target, axis), alignment, i)
+    along(offsets[i], axis) == offset_at(tracks_of(areas, axis), span_of(target, axis), request, i)
   }
 }
 
@@ -73,18 +76,18 @@ proof fn part_is_carried(
   offsets: [Point],
   axis: Axis,
   target: Rect,
-  alignment: Alignment,
+  request: Request,
   i: Int,
 ) {
-  spec carried = carried_to(tracks_of(areas, axis), span_of(target, axis), alignment, i)
+  spec carried = carried_to(tracks_of(areas, axis), span_of(target, axis), request, i)
 
-  require are_picked(areas, offsets, axis, target, alignment) and 0 <= i < areas.size
+  require are_picked(areas, offsets, axis, target, request) and 0 <= i < areas.size
   decreases i
 
   claim is_same_span(part_in(areas, offsets, axis, stretch_of(target, axis), i), carried)
 
   if i > 0 {
-    part_is_carried(areas, offsets, axis, target, alignment, i - 1)
+    part_is_carried(areas, offsets, axis, target, request, i - 1)
     opening_is_window(areas, axis, i - 1)
   }
 }
@@ -104,26 +107,27 @@ proof fn lands_as_its_track(
   target: Rect,
   horizontal: Alignment,
   vertical: Alignment,
+  room: Insets,
   axis: Axis,
   i: Int,
 ) {
   require 0 <= i < areas.size
 
-  spec offsets = scroll_into_view(areas, target, horizontal, vertical).offsets
-  spec alignment = if axis == :x { horizontal } else { vertical }
+  spec offsets = scroll_into_view(areas, target, horizontal, vertical, room).offsets
+  spec request = request_of(if axis == :x { horizontal } else { vertical }, room, axis)
   spec tracks = tracks_of(areas, axis)
 
   claim if window_at(tracks, i) is some(window)
-      and carried_to(tracks, span_of(target, axis), alignment, i) is some(part) {
+      and carried_to(tracks, span_of(target, axis), request, i) is some(part) {
     view_of(areas, offsets, axis, target, i) == view_from(areas[i], axis, window, part)
-      and along(offsets[i], axis) == track_of(areas[i], axis).offset_for(window, part, alignment)
+      and along(offsets[i], axis) == track_of(areas[i], axis).offset_for(window, part, request)
   } else {
     view_of(areas, offsets, axis, target, i) is none
       and along(offsets[i], axis) == line_of(areas[i], axis).current()
   }
 
   opening_is_window(areas, axis, i)
-  part_is_carried(areas, offsets, axis, target, alignment, i)
+  part_is_carried(areas, offsets, axis, target, request, i)
 }
 
 proof fn snaps_alike(area: Area, axis: Axis, offset: Int) {
@@ -139,10 +143,11 @@ proof fn track_snaps(
   window: Window,
   part: Span,
   alignment: Alignment,
+  room: Insets,
   snap: Int,
 ) {
   spec view = view_from(area, axis, window, part)
-  spec landed = track_of(area, axis).offset_for(window, part, alignment)
+  spec landed = track_of(area, axis).offset_for(window, part, request_of(alignment, room, axis))
 
   require view.line.snaps_at(snap)
 
@@ -159,10 +164,11 @@ proof fn track_is_aligned(
   window: Window,
   part: Span,
   alignment: Alignment,
+  room: Insets,
   rival: Int,
 ) {
   spec view = view_from(area, axis, window, part)
-  spec landed = track_of(area, axis).offset_for(window, part, alignment)
+  spec landed = track_of(area, axis).offset_for(window, part, request_of(alignment, room, axis))
 
   require view.line.allows(rival)
 

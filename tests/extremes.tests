@@ -25,14 +25,15 @@ test "any layout at all settles in range" (
   target: Rect,
   x: Alignment,
   y: Alignment,
+  room: Insets,
 ) {
-  outcome = scroll_into_view(areas, target, x, y)
+  outcome = scroll_into_view(areas, target, x, y, room)
   for i, area in areas {
     expect 0 <= outcome.offsets[i].x <= max(area.content.width - area.frame.width, 0)
     expect 0 <= outcome.offsets[i].y <= max(area.content.height - area.frame.height, 0)
   }
 
-  expect scroll_into_view(with_offsets(areas, outcome.offsets), target, x, y) == outcome
+  expect scroll_into_view(with_offsets(areas, outcome.offsets), target, x, y, room) == outcome
 }
 
 // Recursing over the areas would overflow the stack here, and a pass for each would take too long.

@@ -1,8 +1,8 @@
 // A caller's mistake panics, so that it can't become a wrong answer.
-import intoview { Area, Extent, Insets, Point, Rect, with_offsets }
+import intoview { Area, Extent, Insets, Point, Rect, scroll_into_view, with_offsets }
 import sim
 import tasks
-import ./fixtures { page }
+import ./fixtures { page, row }
 
 const largest = 1 << 53
 
@@ -23,6 +23,15 @@ test "a size or a cover can't be negative" {
   expect panics(() => { _ = Rect { width: size, height: 0 } }) == (size < 0)
   expect panics(() => { _ = Extent { width: 0, height: size } }) == (size < 0)
   expect panics(() => { _ = Insets { top: size } }) == (size < 0)
+}
+
+test "room is from 0 to the largest number" {
+  top = each(-1, 0, largest, largest + 1)
+  is_refused = top < 0 or top > largest
+  expect panics(() => { _ = Area { ..page(), room: Insets { top } } }) == is_refused
+  expect panics(() => {
+    _ = scroll_into_view([page()], row(0, 1), room: Insets { top })
+  }) == is_refused
 }
 
 test "a rectangle's far edges can't pass the largest number" {

@@ -25,11 +25,11 @@ data Line {
   lost_high: Int = 0,
 }
 
-data Goal { at: Int, size: Int, alignment: Alignment }
+data Goal { at: Int, size: Int, alignment: Alignment, room_low: Int, room_high: Int }
 
 fn between(edit rng: Rng, low: Int, high: Int) -> Int { low + rng.below(high - low + 1) }
 
-fn random_room(edit rng: Rng) -> Int { max(between(edit rng, -6, 6), 0) }
+fn random_room(edit rng: Rng) -> Int { max(between(edit rng, -8, 5), 0) }
 
 fn random_line(edit rng: Rng) -> Line {
   viewport = if rng.below(20) == 0 { 0 } else { between(edit rng, 3, 9) }
@@ -58,7 +58,13 @@ fn random_lines(edit rng: Rng, depth: Int) -> List<Line> {
 
 fn random_goal(edit rng: Rng) -> Goal {
   size = if rng.below(4) == 0 { rng.below(12) } else { rng.below(4) }
-  Goal { at: between(edit rng, -1, 9), size, alignment: Alignment.all[rng.below(4)] }
+  Goal {
+    at: between(edit rng, -1, 9),
+    size,
+    alignment: Alignment.all[rng.below(4)],
+    room_low: random_room(edit rng),
+    room_high: random_room(edit rng),
+  }
 }
 
 fn areas_of(xs: [Line], ys: [Line]) -> List<Area> {
@@ -81,6 +87,10 @@ fn areas_of(xs: [Line], ys: [Line]) -> List<Area> {
       room: Insets { top: y.room_low, right: x.room_high, bottom: y.room_high, left: x.room_low },
     }
   })
+}
+
+fn room_of(x: Goal, y: Goal) -> Insets {
+  Insets { top: y.room_low, right: x.room_high, bottom: y.room_high, left: x.room_low }
 }
 
 fn rect_of(x: Goal, y: Goal) -> Rect { Rect { x: x.at, y: y.at, width: x.size, height: y.size } }
@@ -154,7 +164,7 @@ test "a chain shows as much as any offsets would, says so, and then stays" (seed
     (x, y) = (random_goal(edit rng), random_goal(edit rng))
     (areas, target) = (areas_of(xs, ys), rect_of(x, y))
 
-    outcome = scroll_into_view(areas, target, x.alignment, y.alignment)
+    outcome = scroll_into_view(areas, target, x.alignment, y.alignment, room_of(x, y))
     new_xs = outcome.offsets.map(offset => Int(offset.x))
     new_ys = outcome.offsets.map(offset => Int(offset.y))
     check_axis(xs, new_xs, x)
@@ -168,7 +178,7 @@ test "a chain shows as much as any offsets would, says so, and then stays" (seed
     expect visibility(areas, target) == expected_visibility(columns, rows, target)
 
     scrolled = with_offsets(areas, outcome.offsets)
-    expect scroll_into_view(scrolled, target, x.alignment, y.alignment) == outcome
+    expect scroll_into_view(scrolled, target, x.alignment, y.alignment, room_of(x, y)) == outcome
   }
 }
 
@@ -197,7 +207,7 @@ fn is_heeded(line: Line, snap: Int, goal: Goal) -> Bool {
 
 // Deals out the spare space a unit at a time, to each side that wants more, from the start's side.
 fn shared_room(line: Line, goal: Goal) -> List<Int> {
-  wanted = [line.room_low, line.room_high]
+  wanted = [max(line.room_low, goal.room_low), max(line.room_high, goal.room_high)]
   var given: List<Int> = [0, 0], side = if line.is_reversed { 1 } else { 0 }
   for _ in 0..max(line.high_edge() - line.low_edge() - goal.size, 0) {
     if given[side] == wanted[side] { side = 1 - side }
@@ -241,7 +251,13 @@ test "one area picks the offset that a search picks" (seed: u32) {
   for _ in 0..layouts_per_seed {
     (across, down) = (random_line(edit rng), random_line(edit rng))
     (x, y) = (random_goal(edit rng), random_goal(edit rng))
-    outcome = scroll_into_view(areas_of([across], [down]), rect_of(x, y), x.alignment, y.alignment)
+    outcome = scroll_into_view(
+      areas_of([across], [down]),
+      rect_of(x, y),
+      x.alignment,
+      y.alignment,
+      room_of(x, y),
+    )
     if expected_offset(across, x) is some(offset) { expect outcome.offsets[0].x == offset }
     if expected_offset(down, y) is some(offset) { expect outcome.offsets[0].y == offset }
   }
@@ -293,7 +309,8 @@ test "each area of a chain picks the offset that a search picks" (seed: u32) {
     depth = between(edit rng, 1, 4)
     (xs, ys) = (random_lines(edit rng, depth), random_lines(edit rng, depth))
     (x, y) = (random_goal(edit rng), random_goal(edit rng))
-    outcome = scroll_into_view(areas_of(xs, ys), rect_of(x, y), x.alignment, y.alignment)
+    outcome =
+      scroll_into_view(areas_of(xs, ys), rect_of(x, y), x.alignment, y.alignment, room_of(x, y))
     expect outcome.offsets.map(offset => Int(offset.x)) == expected_offsets(xs, x)
     expect outcome.offsets.map(offset => Int(offset.y)) == expected_offsets(ys, y)
   }
@@ -304,9 +321,10 @@ test "start and end show the same piece of a target without any snap points" (se
   for _ in 0..layouts_per_seed {
     depth = between(edit rng, 1, 4)
     (xs, ys) = (random_lines(edit rng, depth), random_lines(edit rng, depth))
-    (areas, target) = (areas_of(xs, ys), rect_of(random_goal(edit rng), random_goal(edit rng)))
+    (x, y) = (random_goal(edit rng), random_goal(edit rng))
+    (areas, target, room) = (areas_of(xs, ys), rect_of(x, y), room_of(x, y))
     unsnapped = areas.map(area => Area { ..area, snaps_x: [], snaps_y: [] })
-    expect scroll_into_view(areas, target, :start, :end).visibility
-      == scroll_into_view(unsnapped, target, :start, :end).visibility
+    expect scroll_into_view(areas, target, :start, :end, room).visibility
+      == scroll_into_view(unsnapped, target, :start, :end, room).visibility
   }
 }
