@@ -1,7 +1,7 @@
 // The terms that proved.stet uses for its rules about one axis. They only read the fields that a
 // caller fills in. They must call none of the package's code, or a slip there would change the
 // rules along with it.
-import ./intoview { Alignment, Area, Coordinate, Point, Rect }
+import ./intoview { Alignment, Area, Coordinate, Insets, Point, Rect }
 
 pub type Axis = x | y
 
@@ -197,16 +197,35 @@ pub spec fn part_in(
   shown.moved(inner.position)
 }
 
-// What one area has to show on one axis, and where.
-pub spec data View { line: Line, opening: Stretch, part: Stretch }
+// A length to the left and the right of something, or above and below it.
+pub spec data Gaps { low: Int, high: Int }
+
+// The room that an area is asked for. On each side, it's the larger of its own and the request's.
+pub spec fn room_of(area: Area, room: Insets, axis: Axis) -> Gaps {
+  match axis {
+    :x => Gaps { low: max(area.room.left, room.left), high: max(area.room.right, room.right) }
+    :y => Gaps { low: max(area.room.top, room.top), high: max(area.room.bottom, room.bottom) }
+  }
+}
+
+// What one area has to show on one axis, where, and with how much room.
+pub spec data View { line: Line, opening: Stretch, part: Stretch, room: Gaps }
 
 // It's none if area i has no opening, or the areas inside it show nothing. It doesn't depend on the
 // area's own offset.
-pub spec fn view_of(areas: [Area], offsets: [Point], axis: Axis, target: Rect, i: Int) -> View? {
+pub spec fn view_of(
+  areas: [Area],
+  offsets: [Point],
+  axis: Axis,
+  target: Rect,
+  room: Insets,
+  i: Int,
+) -> View? {
   View {
     line: line_of(try areas.get(i), axis),
     opening: try opening_of(areas, axis, i),
     part: try part_in(areas, offsets, axis, stretch_of(target, axis), i),
+    room: room_of(try areas.get(i), room, axis),
   }
 }
 
@@ -230,11 +249,42 @@ pub spec fn View.heeds(self, offset: Int, alignment: Alignment) -> Bool {
   }
 }
 
-// How far an offset is from what an alignment asks for.
-pub spec fn View.miss(self, offset: Int, alignment: Alignment) -> Int {
+// What an offset leaves between the part and each edge of the opening. A gap is negative if the
+// part crosses that edge.
+pub spec fn View.gaps(self, offset: Int) -> Gaps {
   drawn = @part.moved(@line.shift(offset))
-  (low_gap, high_gap) = (drawn.low - @opening.low, @opening.high - drawn.high)
-  (start_gap, end_gap) = if @line.is_reversed { (high_gap, low_gap) } else { (low_gap, high_gap) }
+  Gaps { low: drawn.low - @opening.low, high: @opening.high - drawn.high }
+}
+
+// The room after any sharing.
+pub spec fn View.shared_room(self) -> Gaps {
+  spare = (@opening.high - @opening.low) - (@part.high - @part.low)
+  if spare <= 0 { return Gaps { low: 0, high: 0 } }
+  if @room.low + @room.high <= spare { return @room }
+
+  // An odd unit goes to the side where the area starts, and what one side leaves goes to the other.
+  low_half = if @line.is_reversed { spare / 2 } else { spare - spare / 2 }
+  high_half = spare - low_half
+  if @room.low < low_half { return Gaps { low: @room.low, high: spare - @room.low } }
+  if @room.high < high_half { return Gaps { low: spare - @room.high, high: @room.high } }
+  Gaps { low: low_half, high: high_half }
+}
+
+// How much of that room an offset fails to leave, on both sides together.
+pub spec fn View.shortfall(self, offset: Int) -> Int {
+  (room, gaps) = (@shared_room(), @gaps(offset))
+  max(room.low - max(gaps.low, 0), 0) + max(room.high - max(gaps.high, 0), 0)
+}
+
+// How far an offset is from what an alignment asks for without room.
+pub spec fn View.miss(self, offset: Int, alignment: Alignment) -> Int {
+  gaps = @gaps(offset)
+  (start_gap, end_gap) = if @line.is_reversed {
+    (gaps.high, gaps.low)
+  } else {
+    (gaps.low, gaps.high)
+  }
+
   match alignment {
     :nearest => (offset - @line.current()).abs()
     :start => start_gap.abs()
@@ -257,7 +307,10 @@ pub spec fn View.meets_rules(self, offset: Int, rival: Int, alignment: Alignment
   if alignment == :nearest and @shown(offset) <= @shown(current) { return false }
   if @shown(offset) > @shown(rival) { return true }
 
-  // Of two that show as much, a heeded snap point wins, and then the closer one.
+  // Of two that show as much, a heeded snap point wins, then the one that falls short of the room
+  // by less, and then the closer one.
   (is_heeded, is_rival_heeded) = (@heeds(offset, alignment), @heeds(rival, alignment))
-  if is_heeded != is_rival_heeded { is_heeded } else { @is_as_close(offset, rival, alignment) }
+  if is_heeded != is_rival_heeded { return is_heeded }
+  if @shortfall(offset) != @shortfall(rival) { return @shortfall(offset) < @shortfall(rival) }
+  @is_as_close(offset, rival, alignment)
 }

@@ -8,9 +8,9 @@ import ./intoview {
 }
 import ./meaning {
   Axis, Stretch, View, along, also_shows_all, are_allowed, differ_in_snaps, is_clear, is_in_view,
-  line_of, opening_of, part_in, stretch_of, view_of,
+  line_of, opening_of, part_in, room_of, stretch_of, view_of,
 }
-import ./span { Span }
+import ./span { Length, Span }
 import ./track { Request, Track, Window }
 
 // What it means to be seen, written without any of the package's code: a rectangle in the content
@@ -232,7 +232,7 @@ pub proof fn each_area_shows_the_most(
   spec offsets = scroll_into_view(areas, target, horizontal, vertical, room).offsets
   spec landed = along(offsets[i], axis)
 
-  claim if view_of(areas, offsets, axis, target, i) is some(view) {
+  claim if view_of(areas, offsets, axis, target, room, i) is some(view) {
     view.shown(landed) >= view.shown(rival)
   } else {
     landed == line_of(areas[i], axis).current()
@@ -260,7 +260,7 @@ pub proof fn each_area_snaps(
   spec landed = along(offsets[i], axis)
   spec alignment = if axis == :x { horizontal } else { vertical }
 
-  claim if view_of(areas, offsets, axis, target, i) is some(view)
+  claim if view_of(areas, offsets, axis, target, room, i) is some(view)
       and view.heeds(snap, alignment)
       and view.shown(snap) >= view.shown(landed) {
     view.heeds(landed, alignment) or (alignment == :nearest and landed == view.line.current())
@@ -297,13 +297,47 @@ pub proof fn no_good_snap_is_missed(
       and line.snaps_at(along(other[i], axis)) {
     line.snaps_at(landed) or (alignment == :nearest and landed == line.current())
   } by {
-    other_shows_the_part(areas, offsets, other, axis, target, i)
+    other_shows_the_part(areas, offsets, other, axis, target, room, i)
     each_area_snaps(areas, target, horizontal, vertical, room, axis, i, along(other[i], axis))
   }
 }
 
-// Each area lands as close as it may to what the alignment asks for. With the rules above, that
-// leaves it just one offset.
+// Each area falls short of the room by as little as it may, unless nearest mode leaves it alone. On
+// a snap point that it heeds, that's the least of those that show as much. Otherwise it's the least
+// of all the offsets that do.
+pub proof fn each_area_leaves_the_most_room(
+  areas: [Area],
+  target: Rect,
+  horizontal: Alignment,
+  vertical: Alignment,
+  room: Insets,
+  axis: Axis,
+  i: Int,
+  rival: Int,
+) {
+  require 0 <= i < areas.size and line_of(areas[i], axis).allows(rival)
+
+  spec offsets = scroll_into_view(areas, target, horizontal, vertical, room).offsets
+  spec landed = along(offsets[i], axis)
+  spec alignment = if axis == :x { horizontal } else { vertical }
+
+  claim if view_of(areas, offsets, axis, target, room, i) is some(view)
+      and view.shown(rival) >= view.shown(landed)
+      and (view.heeds(rival, alignment) or not view.heeds(landed, alignment)) {
+    view.shortfall(landed) <= view.shortfall(rival)
+      or (alignment == :nearest and landed == view.line.current())
+  }
+
+  lands_as_its_track(areas, target, horizontal, vertical, room, axis, i)
+  request = request_of(alignment, room, axis)
+  if window_at(tracks_of(areas, axis), i) is some(window)
+      and carried_to(tracks_of(areas, axis), span_of(target, axis), request, i) is some(part) {
+    track_is_aligned(areas[i], axis, window, part, alignment, room, rival)
+  }
+}
+
+// Each area lands as close to what the alignment asks for as it may without giving up room. With
+// the rules above, that leaves it just one offset.
 pub proof fn each_area_is_aligned(
   areas: [Area],
   target: Rect,
@@ -319,22 +353,27 @@ pub proof fn each_area_is_aligned(
   spec offsets = scroll_into_view(areas, target, horizontal, vertical, room).offsets
   spec landed = along(offsets[i], axis)
   spec alignment = if axis == :x { horizontal } else { vertical }
-  spec found = view_of(areas, offsets, axis, target, i)
+  spec found = view_of(areas, offsets, axis, target, room, i)
 
-  // On a snap point that it heeds, it's the closest of those that show as much. Otherwise it's the
-  // closest of all the offsets that do.
+  // On a snap point that it heeds, it's the closest of those that show as much and fall no
+  // shorter of the room. Otherwise it's the closest of all the offsets that do.
   claim if found is some(view)
       and view.shown(rival) >= view.shown(landed)
+      and view.shortfall(rival) <= view.shortfall(landed)
       and (view.heeds(rival, alignment) or not view.heeds(landed, alignment)) {
     view.is_as_close(landed, rival, alignment)
   }
 
-  // Only a heeded snap point or the end of the range keeps start, center or end from being exact.
-  claim if found is some(view) and alignment != :nearest and not view.heeds(landed, alignment) {
+  // Only room, a heeded snap point or the range keeps start, center or end from being exact.
+  claim if found is some(view)
+      and alignment != :nearest
+      and not view.heeds(landed, alignment)
+      and view.shortfall(rival) <= view.shortfall(landed) {
     view.is_as_close(landed, rival, alignment)
   }
 
-  // Nearest mode only moves to show more of the target, or to get nearer, and never just to snap.
+  // Nearest mode only moves to show more of the target, or to get nearer, and never just to snap or
+  // to leave room.
   claim if found is some(view) and alignment == :nearest and landed != view.line.current() {
     view.shown(landed) > view.shown(view.line.current())
   }
@@ -347,8 +386,8 @@ pub proof fn each_area_is_aligned(
   }
 }
 
-// The same from the user's side, with no openings. Take any other way for an area to show the whole
-// target, that doesn't give up a snap point. It moves the area no less than nearest mode does, and
+// The same from the user's side. Take any other way for an area to show the whole target, that
+// gives up neither a snap point nor any room. It moves the area no less than nearest mode does, and
 // brings the target no closer to the edge than start or end does.
 pub proof fn no_better_landing_is_missed(
   areas: [Area],
@@ -367,9 +406,12 @@ pub proof fn no_better_landing_is_missed(
   spec rival = along(other[i], axis)
   spec alignment = if axis == :x { horizontal } else { vertical }
   spec line = line_of(areas[i], axis)
+  spec gives_up_room = view_of(areas, offsets, axis, target, room, i) is some(view)
+    and view.shortfall(rival) > view.shortfall(landed)
 
   claim if also_shows_all(areas, offsets, other, axis, target, i)
-      and (line.snaps_at(rival) or not line.snaps_at(landed)) {
+      and (line.snaps_at(rival) or not line.snaps_at(landed))
+      and not gives_up_room {
     match alignment {
       :nearest => (landed - line.current()).abs() <= (rival - line.current()).abs()
       :start => landed >= rival  // A higher offset draws the target closer to the start.
@@ -377,7 +419,7 @@ pub proof fn no_better_landing_is_missed(
       :end => landed <= rival
     }
   } by {
-    other_shows_the_part(areas, offsets, other, axis, target, i)
+    other_shows_the_part(areas, offsets, other, axis, target, room, i)
     each_area_is_aligned(areas, target, horizontal, vertical, room, axis, i, rival)
   }
 }
@@ -400,12 +442,13 @@ pub proof fn each_area_has_one_offset(
   spec landed = along(offsets[i], axis)
   spec alignment = if axis == :x { horizontal } else { vertical }
 
-  claim if view_of(areas, offsets, axis, target, i) is some(view) {
+  claim if view_of(areas, offsets, axis, target, room, i) is some(view) {
     view.meets_rules(landed, other, alignment)
       and (other == landed or not view.meets_rules(other, landed, alignment))
   } by {
     line = line_of(areas[i], axis)
     each_area_shows_the_most(areas, target, horizontal, vertical, room, axis, i, other)
+    each_area_leaves_the_most_room(areas, target, horizontal, vertical, room, axis, i, other)
     each_area_is_aligned(areas, target, horizontal, vertical, room, axis, i, other)
     if line.snaps_at(other) {
       each_area_snaps(areas, target, horizontal, vertical, room, axis, i, other)

@@ -91,6 +91,43 @@ fn Track.share_room(self, requested: Room, spare: Length) -> (Length, Length) {
   (start_share, min(end, spare - start_share))
 }
 
+// The offsets from first to last leave the most room. The preferred one is what the alignment asks
+// for without room. It may lie outside them, and moving it in would change how ties are broken.
+pub data Aim { first: Length, last: Length, preferred: Length }
+
+// Returns how much less room an offset leaves than the best ones do.
+pub fn Aim.room_lost(self, offset: Length) -> Int {
+  max(@first - offset, 0) + max(offset - @last, 0)
+}
+
+// The offset with more room wins, then the closer one, and then the lower one.
+pub fn Aim.prefers(self, offset: Length, rival: Length) -> Bool {
+  (lost, rival_lost) = (@room_lost(offset), @room_lost(rival))
+  if lost != rival_lost { return lost < rival_lost }
+
+  distance = (offset - @preferred).abs()
+  rival_distance = (rival - @preferred).abs()
+  distance < rival_distance or (distance == rival_distance and offset < rival)
+}
+
+pub fn Track.aim_for(self, window: Window, target: Span, request: Request) -> Aim {
+  (at_start, at_end) = @aligned_offsets(window, target)
+  (start_room, end_room) = @share_room(request.room, max(window.size() - target.size(), 0))
+  preferred = match request.alignment {
+    :nearest => @offset
+    :start => at_start
+    :center => (at_start + at_end).floor_div(2)
+    :end => at_end
+  }
+
+  // A higher offset draws the target closer to the start.
+  Aim {
+    first: @in_range(min(at_start, at_end) + end_room),
+    last: @in_range(max(at_start, at_end) - start_room),
+    preferred: @in_range(preferred),
+  }
+}
+
 // Returns the offset to scroll to. It always shows as much of the target as any offset would.
 pub fn Track.offset_for(self, window: Window, target: Span, request: Request) -> Length {
   // It ends on a snap point if it heeds one that shows as much, unless nearest leaves it alone.
@@ -114,32 +151,19 @@ pub fn Track.offset_for(self, window: Window, target: Span, request: Request) ->
   current = @in_range(@offset)
   if alignment == :nearest and first <= current <= last { return current }
 
-  preferred = match alignment {
-    :nearest => current.clamp(first, last)
-    :start => @in_range(at_start)
-    :center => @in_range((at_start + at_end).floor_div(2))
-    :end => @in_range(at_end)
-  }
-
-  // Room narrows those offsets from both ends. A higher one draws the target closer to the start.
-  (start_room, end_room) = @share_room(request.room, max(window.size() - target.size(), 0))
-  aim = Aim {
-    first: @in_range(min(at_start, at_end) + end_room),
-    last: @in_range(max(at_start, at_end) - start_room),
-    preferred,
-  }
-
+  aim = @aim_for(window, target, request)
+  unsnapped = aim.preferred.clamp(aim.first, aim.last)
   if alignment == :nearest or target.size() <= window.size() {
-    return @best_snap(aim, first, last) else preferred.clamp(aim.first, aim.last)
+    return @best_snap(aim, first, last) else unsnapped
   }
 
   // Many offsets fill the window with a longer target, and most hide the place that was asked for.
-  if alignment != :center { return preferred }
+  if alignment != :center { return unsnapped }
 
   // The target's middle stays in the window for half a window either side of the exact center.
   lowest = (at_start + at_end - window.size()).ceil_div(2)
   highest = (at_start + at_end + window.size()).floor_div(2)
-  @best_snap(aim, max(first, lowest), min(last, highest)) else preferred
+  @best_snap(aim, max(first, lowest), min(last, highest)) else unsnapped
 }
 
 spec fn Track.amount_shown(self, window: Window, target: Span, offset: Length) -> Int? {
@@ -174,21 +198,4 @@ fn Track.best_snap(self, aim: Aim, first: Int, last: Int) -> Length? {
   }
 
   chosen
-}
-
-// The offsets from first to last leave the most room. The preferred one is what the alignment asks
-// for without room. It may lie outside them, and moving it in would change how ties are broken.
-data Aim { first: Length, last: Length, preferred: Length }
-
-// Returns how much less room an offset leaves than the best ones do.
-fn Aim.room_lost(self, offset: Length) -> Int { max(@first - offset, 0) + max(offset - @last, 0) }
-
-// The offset with more room wins, then the closer one, and then the lower one.
-fn Aim.prefers(self, offset: Length, rival: Length) -> Bool {
-  (lost, rival_lost) = (@room_lost(offset), @room_lost(rival))
-  if lost != rival_lost { return lost < rival_lost }
-
-  distance = (offset - @preferred).abs()
-  rival_distance = (rival - @preferred).abs()
-  distance < rival_distance or (distance == rival_distance and offset < rival)
 }

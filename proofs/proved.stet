@@ -93,11 +93,12 @@ proof fn part_is_carried(
 }
 
 // The view that a track is given.
-spec fn view_from(area: Area, axis: Axis, window: Window, part: Span) -> View {
+spec fn view_from(area: Area, axis: Axis, window: Window, part: Span, room: Insets) -> View {
   View {
     line: line_of(area, axis),
     opening: Stretch { low: window.low, high: window.high },
     part: Stretch { low: part.low, high: part.high },
+    room: room_of(area, room, axis),
   }
 }
 
@@ -119,10 +120,10 @@ proof fn lands_as_its_track(
 
   claim if window_at(tracks, i) is some(window)
       and carried_to(tracks, span_of(target, axis), request, i) is some(part) {
-    view_of(areas, offsets, axis, target, i) == view_from(areas[i], axis, window, part)
+    view_of(areas, offsets, axis, target, room, i) == view_from(areas[i], axis, window, part, room)
       and along(offsets[i], axis) == track_of(areas[i], axis).offset_for(window, part, request)
   } else {
-    view_of(areas, offsets, axis, target, i) is none
+    view_of(areas, offsets, axis, target, room, i) is none
       and along(offsets[i], axis) == line_of(areas[i], axis).current()
   }
 
@@ -146,7 +147,7 @@ proof fn track_snaps(
   room: Insets,
   snap: Int,
 ) {
-  spec view = view_from(area, axis, window, part)
+  spec view = view_from(area, axis, window, part, room)
   spec landed = track_of(area, axis).offset_for(window, part, request_of(alignment, room, axis))
 
   require view.line.snaps_at(snap)
@@ -158,6 +159,54 @@ proof fn track_snaps(
   }
 }
 
+// An aim ranks offsets as the rules do, though it measures from places that are pulled into range.
+proof fn aim_measures_alike(
+  area: Area,
+  axis: Axis,
+  window: Window,
+  part: Span,
+  alignment: Alignment,
+  room: Insets,
+  offset: Length,
+) {
+  spec view = view_from(area, axis, window, part, room)
+  spec aim = track_of(area, axis).aim_for(window, part, request_of(alignment, room, axis))
+
+  require view.line.allows(offset)
+
+  claim view.miss(offset, alignment)
+    == view.miss(aim.preferred, alignment) + (offset - aim.preferred).abs()
+  claim if view.shown(offset) >= view.shown(aim.first) {
+    view.shortfall(offset) == view.shortfall(aim.first) + aim.room_lost(offset)
+  }
+}
+
+proof fn track_meets_its_aim(
+  area: Area,
+  axis: Axis,
+  window: Window,
+  part: Span,
+  alignment: Alignment,
+  room: Insets,
+  rival: Length,
+) {
+  spec view = view_from(area, axis, window, part, room)
+  spec request = request_of(alignment, room, axis)
+  spec aim = track_of(area, axis).aim_for(window, part, request)
+  spec landed = track_of(area, axis).offset_for(window, part, request)
+
+  require view.line.allows(rival)
+
+  claim view.shown(landed) >= view.shown(aim.first)
+  claim if view.shown(rival) >= view.shown(landed)
+      and (view.heeds(rival, alignment) or not view.heeds(landed, alignment)) {
+    not aim.prefers(rival, landed) or (alignment == :nearest and landed == view.line.current())
+  }
+
+  snaps_alike(area, axis, rival)
+  snaps_alike(area, axis, landed)
+}
+
 proof fn track_is_aligned(
   area: Area,
   axis: Axis,
@@ -167,27 +216,22 @@ proof fn track_is_aligned(
   room: Insets,
   rival: Int,
 ) {
-  spec view = view_from(area, axis, window, part)
+  spec view = view_from(area, axis, window, part, room)
   spec landed = track_of(area, axis).offset_for(window, part, request_of(alignment, room, axis))
 
   require view.line.allows(rival)
 
   claim if view.shown(rival) >= view.shown(landed)
       and (view.heeds(rival, alignment) or not view.heeds(landed, alignment)) {
-    view.is_as_close(landed, rival, alignment)
-  } by {
-    // Measuring from the rounded center spares the prover a division for each offset.
-    drawn = view.part.moved(view.line.shift(0))
-    lean = drawn.low + drawn.high - view.opening.low - view.opening.high
-    center = (if view.line.is_reversed { -lean } else { lean }).floor_div(2)
-    prove view.miss(landed, :center) == (landed - center).abs()
-    prove view.miss(rival, :center) == (rival - center).abs()
-    cases alignment
-    cases axis
-    cases view.line.is_reversed
+    (view.shortfall(landed) <= view.shortfall(rival)
+        or (alignment == :nearest and landed == view.line.current()))
+      and (view.shortfall(landed) < view.shortfall(rival)
+        or view.is_as_close(landed, rival, alignment))
   }
 
-  claim if alignment != :nearest and not view.heeds(landed, alignment) {
+  claim if alignment != :nearest
+      and not view.heeds(landed, alignment)
+      and view.shortfall(rival) <= view.shortfall(landed) {
     view.is_as_close(landed, rival, alignment)
   }
 
@@ -195,7 +239,9 @@ proof fn track_is_aligned(
     view.shown(landed) > view.shown(view.line.current())
   }
 
-  snaps_alike(area, axis, rival)
+  track_meets_its_aim(area, axis, window, part, alignment, room, rival)
+  aim_measures_alike(area, axis, window, part, alignment, room, landed)
+  aim_measures_alike(area, axis, window, part, alignment, room, rival)
   snaps_alike(area, axis, landed)
 }
 
@@ -223,18 +269,19 @@ proof fn other_shows_the_part(
   other: [Point],
   axis: Axis,
   target: Rect,
+  room: Insets,
   i: Int,
 ) {
   require also_shows_all(areas, offsets, other, axis, target, i)
   decreases i
 
-  claim view_of(areas, offsets, axis, target, i) is some(view)
+  claim view_of(areas, offsets, axis, target, room, i) is some(view)
     and view.part.low <= view.part.high
     and view.shown(along(other[i], axis)) == view.part.high - view.part.low
     and is_in_view(areas, other, axis, i, view.part)
 
   if i > 0 {
-    other_shows_the_part(areas, offsets, other, axis, target, i - 1)
+    other_shows_the_part(areas, offsets, other, axis, target, room, i - 1)
     if part_in(areas, offsets, axis, stretch_of(target, axis), i - 1) is some(inner) {
       clear_is_in_opening(areas, other, axis, i - 1, clear_units(areas, other, axis, i - 1, inner))
     }
