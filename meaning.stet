@@ -139,6 +139,12 @@ pub spec fn differ_in_snaps(areas: [Area], other: [Area], axis: Axis) -> Bool {
   }
 }
 
+// Says that two chains are the same, apart from their areas' own room.
+pub spec fn differ_in_room(areas: [Area], other: [Area]) -> Bool {
+  other.size == areas.size
+    and every i in 0..areas.size { other[i] == Area { ..areas[i], room: other[i].room } }
+}
+
 // How much two stretches have in common. If they're apart, it's negative by the gap between them.
 pub spec fn Stretch.overlap(self, other: Stretch) -> Int {
   min(@high, other.high) - max(@low, other.low)
@@ -254,6 +260,12 @@ pub spec fn View.heeds(self, offset: Int, alignment: Alignment) -> Bool {
 pub spec fn View.gaps(self, offset: Int) -> Gaps {
   drawn = @part.moved(@line.shift(offset))
   Gaps { low: drawn.low - @opening.low, high: @opening.high - drawn.high }
+}
+
+// Says that an offset leaves all the room that was asked for, with no sharing.
+pub spec fn View.leaves_all_room(self, offset: Int) -> Bool {
+  gaps = @gaps(offset)
+  gaps.low >= @room.low and gaps.high >= @room.high
 }
 
 // The room after any sharing.

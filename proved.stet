@@ -3,12 +3,12 @@ part proofs/proved
 
 import ./chain { carried_to, offset_at, seen_from, window_at }
 import ./intoview {
-  Alignment, Area, Insets, Point, Rect, is_in_range, scroll_into_view, visibility, with_offsets,
-  x_request, x_span, x_track, y_request, y_span, y_track,
+  Alignment, Area, Insets, Point, Rect, Visibility, is_in_range, scroll_into_view, visibility,
+  with_offsets, x_request, x_span, x_track, y_request, y_span, y_track,
 }
 import ./meaning {
-  Axis, Stretch, View, along, also_shows_all, are_allowed, differ_in_snaps, is_clear, is_in_view,
-  line_of, opening_of, part_in, room_of, stretch_of, view_of,
+  Axis, Stretch, View, along, also_shows_all, are_allowed, differ_in_room, differ_in_snaps,
+  is_clear, is_in_view, line_of, opening_of, part_in, room_of, stretch_of, view_of,
 }
 import ./span { Length, Span }
 import ./track { Request, Track, Window }
@@ -490,4 +490,78 @@ pub proof fn snaps_hide_no_edge(
     request_of(if axis == :x { horizontal } else { vertical }, room, axis),
     0,
   )
+}
+
+spec fn size_seen(seen: Visibility, target: Rect) -> (Int, Int)? {
+  match seen {
+    :hidden => none
+    :partial(part) => (Int(part.width), Int(part.height))
+    :whole => (Int(target.width), Int(target.height))
+  }
+}
+
+// Room never costs any of the target. As wide and as tall a part is visible with any other room in
+// the areas and the request, or with none.
+pub proof fn room_hides_nothing(
+  areas: [Area],
+  target: Rect,
+  horizontal: Alignment,
+  vertical: Alignment,
+  room: Insets,
+  other: [Area],
+  other_room: Insets,
+) {
+  require differ_in_room(areas, other)
+
+  spec outcome = scroll_into_view(areas, target, horizontal, vertical, room)
+  spec rival = scroll_into_view(other, target, horizontal, vertical, other_room)
+
+  claim size_seen(outcome.visibility, target) == size_seen(rival.visibility, target)
+
+  no_offsets_show_more(areas, target, horizontal, vertical, room, rival.offsets)
+  no_offsets_show_more(other, target, horizontal, vertical, other_room, outcome.offsets)
+  room_is_no_cover(with_offsets(areas, rival.offsets), with_offsets(other, rival.offsets), target)
+  room_is_no_cover(
+    with_offsets(areas, outcome.offsets),
+    with_offsets(other, outcome.offsets),
+    target,
+  )
+}
+
+// If any offset in range would leave all the room that was asked for, then the area does, unless it
+// lands on a snap point or nearest mode leaves it alone.
+pub proof fn no_room_is_withheld(
+  areas: [Area],
+  target: Rect,
+  horizontal: Alignment,
+  vertical: Alignment,
+  room: Insets,
+  axis: Axis,
+  i: Int,
+  rival: Int,
+) {
+  require 0 <= i < areas.size and line_of(areas[i], axis).allows(rival)
+
+  spec offsets = scroll_into_view(areas, target, horizontal, vertical, room).offsets
+  spec landed = along(offsets[i], axis)
+  spec alignment = if axis == :x { horizontal } else { vertical }
+
+  claim if view_of(areas, offsets, axis, target, room, i) is some(view)
+      and view.leaves_all_room(rival) {
+    view.leaves_all_room(landed)
+      or view.line.snaps_at(landed)
+      or (alignment == :nearest and landed == view.line.current())
+  } by {
+    each_area_shows_the_most(areas, target, horizontal, vertical, room, axis, i, rival)
+    each_area_leaves_the_most_room(areas, target, horizontal, vertical, room, axis, i, rival)
+  }
+}
+
+// If an area is asked for no room, or has nothing spare, then no offset falls short. So room drops
+// out of the rules above.
+pub proof fn no_room_changes_no_rule(view: View, offset: Int) {
+  claim if (view.room.low == 0 and view.room.high == 0)
+      or view.part.high - view.part.low >= view.opening.high - view.opening.low {
+    view.shortfall(offset) == 0
+  }
 }

@@ -292,6 +292,24 @@ proof fn other_shows_the_part(
   }
 }
 
+proof fn seen_ignores_room(areas: [Area], other: [Area], axis: Axis, i: Int) {
+  require differ_in_room(areas, other) and 0 <= i <= areas.size
+  decreases areas.size - i
+
+  claim seen_from(tracks_of(areas, axis), i) == seen_from(tracks_of(other, axis), i)
+
+  if i < areas.size { seen_ignores_room(areas, other, axis, i + 1) }
+}
+
+proof fn room_is_no_cover(areas: [Area], other: [Area], target: Rect) {
+  require differ_in_room(areas, other)
+
+  claim visibility(areas, target) == visibility(other, target)
+
+  seen_ignores_room(areas, other, :x, 0)
+  seen_ignores_room(areas, other, :y, 0)
+}
+
 // The rules that use `also_shows_all` would say nothing if it never held, and generated layouts
 // seldom meet it. Here it holds of a page's snap point, with a panel that stays at 200.
 pub proof fn another_way_can_exist() {
