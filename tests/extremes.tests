@@ -76,3 +76,32 @@ test "the middle of the longest target is found exactly, among a million snap po
   one_more = Area { ..area, snaps_x: area.snaps_x + [half - 1] }
   expect scroll_into_view([one_more], target, :center).offsets == [Point { x: half - 1 }]
 }
+
+test "the largest room is shared exactly, and weighed against a million snap points" {
+  // Of the half - 9 that's spare, the start's side gets quarter - 4.
+  (half, quarter) = (largest / 2, largest / 4)
+  area = Area {
+    frame: Rect { width: half, height: 10 },
+    content: Extent { width: largest, height: 10 },
+    room: Insets { left: largest },
+  }
+
+  (target, room) = (Rect { x: half, width: 9, height: 10 }, Insets { right: largest })
+  expect scroll_into_view([area], target, :start, room: room).offsets == [Point { x: quarter + 4 }]
+
+  snaps_x = List.filled_by(1_000_000, i => Coordinate(quarter + 7 * (i - 500_000)))
+  expect scroll_into_view([Area { ..area, snaps_x }], target, :end, room: room).offsets
+    == [Point { x: quarter + 7 }]
+}
+
+test "every area of a very deep chain leaves room" {
+  area = Area {
+    frame: Rect { y: 50, width: 10, height: 10 },
+    content: Extent { width: 10, height: 100 },
+  }
+
+  target = Rect { y: 54, width: 10, height: 4 }
+  outcome = scroll_into_view(List.filled(200_000, area), target, room: Insets { bottom: 2 })
+  expect outcome.offsets.count(offset => offset == Point { y: 50 }) == 200_000
+  expect outcome.visibility == :whole
+}
