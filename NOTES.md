@@ -25,7 +25,7 @@
    axis does.
 9. When I ask for the start or the end of a target that's too long to show, a snap point never leaves
    me farther from that edge than I'd be without it. That goes by which piece of the target I see. An
-   outer area with room for all of its part still snaps, which only moves that piece on the screen.
+   outer area that all of its part fits in still snaps, which only moves that piece on the screen.
 10. Passing over a snap point never shows me less of a target.
 11. Asking for room never shows me less of the target, in width or in height.
 12. An area gives me all the room that I asked for whenever an offset in range would, unless it lands on
@@ -37,14 +37,15 @@
 - An area counts as covered any part of itself that the outer areas could never show, such as the foot
   of a panel under the keyboard of a page that can't scroll.
 - What a snap point shows is measured in its own area, and not on the screen. A panel that could show
-  all 80 of a target passes over a snap point that shows 60, even if the area around it only has room
-  for 50. Nearest likewise moves that panel to show all 80.
+  all 80 of a target passes over a snap point that shows 60, even if the area around it can only show
+  50. Nearest likewise moves that panel to show all 80.
 - Center goes by each area's own part. A panel that's 100 tall may snap with the middle of a long target
   on its very edge. An area around it that's 50 tall then centers what the panel shows, and cuts that
   middle off.
 - An area that can't show any of the target goes as near as it can, snap point or not.
 - An inner area doesn't give way so that an outer one can snap or move less. So a pager can be left
   between two pages, when the list inside it could have scrolled farther instead.
+- An area's own room is for that area alone. The areas around it only use their own and the request's.
 - The two axes are worked out separately. A target that can't be shown across is still scrolled to
   vertically, and the other way round.
 - If an area can't show any of the target, the areas outside it stay where they are on that axis.

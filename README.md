@@ -1,7 +1,8 @@
 # intoview
 
 Works out how each of several nested scrolling areas should move to reveal a rectangle, allowing for
-covered edges, snap points and reversed directions. It only computes, and you apply the offsets.
+covered edges, snap points and reversed directions, and leaving room around it if you ask. It only
+computes, and you apply the offsets.
 
 Add it to a program with `stet add PATH/TO/THIS/FOLDER ui/intoview`.
 
@@ -37,7 +38,7 @@ demo/main.stet is a longer example, with three areas and a right-to-left carouse
 
 | Call | What it returns |
 |-|-|
-| `scroll_into_view(areas, target, horizontal, vertical)` | Each area's new offset, and how much of the target is then visible. Both alignments default to `:nearest`. |
+| `scroll_into_view(areas, target, horizontal, vertical, room)` | Each area's new offset, and how much of the target is then visible. Both alignments default to `:nearest`, and the room to 0. |
 | `visibility(areas, target)` | How much of the target is visible now. |
 | `with_offsets(areas, offsets)` | The areas after scrolling. It needs one offset for each. |
 
@@ -63,9 +64,9 @@ demo/main.stet is a longer example, with three areas and a right-to-left carouse
 | `:start`, `:end` | Against the edge that the area starts or ends at |
 | `:center` | In the middle |
 
-The area then takes the closest snap point that shows as much of the target. If there's none, it
-rests between snap points. The part of the target that it shows is carried to the next area out. An
-area that can't show any of the target scrolls as near as it can, snap point or not.
+Without room, the area then takes the closest snap point that shows as much of the target. If there's
+none, it rests between snap points. The part of the target that it shows is carried to the next area
+out. An area that can't show any of the target scrolls as near as it can, snap point or not.
 
 If the target is too long for an area, many offsets show as much of it. So that a snap point doesn't
 hide the place that you asked for, `:start` and `:end` then pay no heed to that area's snap points, and
@@ -74,9 +75,41 @@ hide the place that you asked for, `:start` and `:end` then pay no heed to that 
 An area also counts as covered any part of itself that the outer areas could never scroll into view.
 So a panel lifts the target above the keyboard of a page that can't scroll.
 
+## Leaving room
+To keep a field's label and error message in sight, ask for room. Don't pad the target.
+
+```stet
+outcome = scroll_into_view([page], field, room: Insets { top: 24, bottom: 16 })
+```
+
+An area can have `room` of its own too, such as a carousel that always lets the next card peek in. On
+each side it uses the larger of its own and the request's. The sides are those of the screen, whatever
+the area's direction.
+
+Room is the gap between an area's *part* of the target, which is what the inner areas show of it, and
+the edge of its *opening*, which is what's uncovered and could be scrolled into view. Every area tries
+to leave it, even if those inside had none to give, so the page lifts a one-line text box clear of the
+keyboard. Room adds nothing to a scrolling range, and isn't a cover: a target that lies in it is
+visible, and the reported visibility is of the target alone.
+
+An area's spare space is its opening's length less its part's. If nothing is spare, it ignores room. If
+the two sides together ask for more than is spare, they share it equally, and an odd unit goes to the
+side where the area starts. A side never gets more than it asked for, and what it leaves goes to the
+other.
+
+On each axis, an area then decides in this order:
+1. With `:nearest`, if it already shows as much of its part as it can, it stays, however little room
+   there is.
+2. Otherwise it shows as much as it can, on a snap point that it heeds if one shows as much. Lack of
+   room never rules out a snap point.
+3. Of the offsets left, it keeps those that fall short of the room by the least, after any sharing, with
+   both sides added.
+4. Of those, it takes the closest to what the alignment asks for without room. So `:center` leaves the
+   middle only as far as the room requires.
+
 ## What's proved
-These hold of the public calls, for every chain of areas. The first two are in intoview.stet, and the
-rest are in proved.stet.
+These hold of the public calls, for every chain of areas and with any room. The first two are in
+intoview.stet, and the rest are in proved.stet.
 - `scroll_into_view` always returns, and never panics.
 - Every new offset is within its area's range.
 - With `:nearest` on both axes, a target that's already fully visible moves nothing. With `:nearest` on
@@ -85,6 +118,8 @@ rest are in proved.stet.
 - Asking again, in any alignment, gives the same offsets.
 - No other offsets in range would show a wider or a taller part of the target. So no snap point hides
   a target that could be shown.
+- As wide and as tall a part of the target ends up visible whatever room the request and the areas ask
+  for, and if they ask for none.
 - With `:start` or `:end` on an axis where the target has some size, the same piece of it ends up
   visible whatever that axis's snap points are, and if there are none. So no snap point hides an edge
   of a long target that would show without it.
@@ -96,38 +131,45 @@ offset. An area's *opening* is what's uncovered and could be scrolled into view 
 and its *part* is what the inner areas show of the target through theirs. For a caret on the edge of
 one, it's the unit just inside that edge. An area *heeds* all of its snap points, unless its part is
 longer than its opening. Then `:nearest` still heeds all, `:start` and `:end` heed none, and `:center`
-heeds those that leave the exact middle of the part in the opening, or on its very edge. meaning.stet
-defines those words without any of the package's code.
+heeds those that leave the exact middle of the part in the opening, or on its very edge. An offset's
+*shortfall* is how much of the room it fails to leave, after any sharing, with both sides added. With no
+room, that's always 0. meaning.stet defines those words without any of the package's code.
 - It shows as much of its part in its opening as any offset would, or else comes as near as it can.
   With no part or no opening, it's only pulled into range.
 - If it can show some of its part, and a snap point that it heeds would show as much, it lands on one
   that it heeds, unless nearest mode leaves it alone.
-- Of the heeded snap points that show as much, it takes the closest to what the alignment asks for, and
-  the lower one of a tie. A center that falls between two offsets is first rounded down.
+- Unless nearest mode leaves it alone, it has the least shortfall of the heeded snap points that show as
+  much, or of all the offsets that do if it doesn't land on one.
+- Of the heeded snap points that show as much with that shortfall, it takes the closest to what the
+  alignment asks for without room, and the lower one of a tie. A center that falls between two offsets
+  is first rounded down.
 - If it doesn't land on a snap point that it heeds, `:start`, `:center` and `:end` put the part at that
-  place in the opening, or as close as the range allows.
+  place in the opening, or as close as the range allows without a greater shortfall.
 - `:nearest` only moves to show more or to come nearer, and then as little as the rules above allow.
+- If an offset in range would leave all the room on both sides, then it leaves all of it, unless it
+  lands on a snap point or nearest mode leaves it alone. That's the larger of its own room and the
+  request's, on each side. See the open question in NOTES.md.
 
-Two more don't depend on openings. Leave the inner areas where they landed, and take any offsets in
-range for the rest that show the whole target along an axis.
+Two more compare it with other ways to scroll the chain. Leave the inner areas where they landed, and
+take any offsets in range for the rest that show the whole target along an axis.
 - If they put this area on a snap point, then it lands on one too, unless nearest mode leaves it alone.
-- Unless they give up a snap point, they move it no less than `:nearest` does, and bring the target no
-  closer to the edge than `:start` or `:end` does.
+- Unless they give up a snap point or have a greater shortfall here, they move it no less than
+  `:nearest` does, and bring the target no closer to the edge than `:start` or `:end` does.
 
 **Where the proofs stop.** An offset that's out of range is first pulled in, and these rules count
 movement from there. So an area that nearest mode "leaves alone" may have been pulled to an end that's
-no snap point. Snapping and least movement are proved area by area, from the inside out. They aren't
-promised of the chain as a whole: other offsets may move less in total, or let more areas snap. And
-`:center` goes by the middle of each area's own part, so an outer area may still cut off the target's
-middle.
+no snap point. Snapping, room and least movement are proved area by area, from the inside out. They
+aren't promised of the chain as a whole: other offsets may move less in total, or let more areas snap,
+and an outer area may cut off the room that an inner one left. And `:center` goes by the middle of each
+area's own part, so an outer area may still cut off the target's middle.
 
 ## What's only tested
-That both alignments default to `:nearest`, that a chain of 200,000 areas or a million snap points is
-handled within a test's time limit, and the demo. Nothing is proved about time or memory.
+That both alignments default to `:nearest` and all room to 0, that a chain of 200,000 areas or a million
+snap points is handled within a test's time limit, and the demo. Nothing is proved about time or memory.
 
 The tests also check the proved rules another way, with worked examples and against a search of every
 offset in small random chains. That search checks the exact offsets of up to four areas.
 
 ## What's checked at run time
 `with_offsets` panics if it's given the wrong number of offsets, and so does building a value that's
-out of range, such as a negative size.
+out of range, such as a negative size or negative room.
