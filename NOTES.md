@@ -37,8 +37,8 @@
 - An area counts as covered any part of itself that the outer areas could never show, such as the foot
   of a panel under the keyboard of a page that can't scroll.
 - What a snap point shows is measured in its own area, and not on the screen. A panel that could show
-  all 80 of a target passes over a snap point that shows 60, even if the area around it can only show
-  50. Nearest likewise moves that panel to show all 80.
+  all 80 of a target passes over a snap point that shows 60, even if the area around it can only
+  show 50. Nearest likewise moves that panel to show all 80.
 - Center goes by each area's own part. A panel that's 100 tall may snap with the middle of a long target
   on its very edge. An area around it that's 50 tall then centers what the panel shows, and cuts that
   middle off.

@@ -110,6 +110,7 @@ pub fn Aim.prefers(self, offset: Length, rival: Length) -> Bool {
   distance < rival_distance or (distance == rival_distance and offset < rival)
 }
 
+// Works out where the room and the alignment want the track to be, before any snapping.
 pub fn Track.aim_for(self, window: Window, target: Span, request: Request) -> Aim {
   (at_start, at_end) = @aligned_offsets(window, target)
   (start_room, end_room) = @share_room(request.room, max(window.size() - target.size(), 0))
