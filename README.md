@@ -148,7 +148,7 @@ room, that's always 0. meaning.stet defines those words without any of the packa
 - `:nearest` only moves to show more or to come nearer, and then as little as the rules above allow.
 - If an offset in range would leave all the room on both sides, then it leaves all of it, unless it
   lands on a snap point or nearest mode leaves it alone. That's the larger of its own room and the
-  request's, on each side. See the open question in NOTES.md.
+  request's, on each side.
 
 Two more compare it with other ways to scroll the chain. Leave the inner areas where they landed, and
 take any offsets in range for the rest that show the whole target along an axis.
