@@ -41,6 +41,9 @@ pub data Area {
   snaps_y: List<Coordinate> = [],
   // The gaps that the area tries to leave around any target, unless a request asks for more.
   room: Insets = Insets {},
+  // Along a held axis, the area isn't scrolled for a target. It's still pulled into range.
+  is_held_x: Bool = false,
+  is_held_y: Bool = false,
 }
 
 // How much of a target can be seen. A part is in the same coordinates as the target.
@@ -53,8 +56,8 @@ pub type Alignment = track.Alignment
 // The new offsets, in the order of the areas, and what can be seen once they've been applied.
 pub data Outcome { offsets: List<Point>, visibility: Visibility }
 
-// Works out where each area should scroll to, to show as much of the target as it can. Each
-// area tries to leave room around the target, but never at the cost of showing less of it.
+// Works out where each area should scroll to, to show as much of the target as any holds allow.
+// Each area tries to leave room around the target, but never at the cost of showing less of it.
 pub fn scroll_into_view(
   areas: [Area],
   target: Rect,
@@ -125,6 +128,7 @@ internal fn x_track(area: Area) -> Track {
     covered_low: area.covered.left,
     covered_high: area.covered.right,
     is_reversed: area.is_reversed_x,
+    is_held: area.is_held_x,
     snaps: area.snaps_x,
     room: x_room(area.room),
   }
@@ -139,6 +143,7 @@ internal fn y_track(area: Area) -> Track {
     covered_low: area.covered.top,
     covered_high: area.covered.bottom,
     is_reversed: area.is_reversed_y,
+    is_held: area.is_held_y,
     snaps: area.snaps_y,
     room: y_room(area.room),
   }

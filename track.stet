@@ -21,6 +21,7 @@ pub data Track {
   covered_low: Length,
   covered_high: Length,
   is_reversed: Bool,
+  is_held: Bool,
   snaps: List<Coordinate>,
   room: Room,
 }
@@ -129,10 +130,11 @@ pub fn Track.aim_for(self, window: Window, target: Span, request: Request) -> Ai
   }
 }
 
-// Returns the offset to scroll to. It always shows as much of the target as any offset would.
+// Returns the offset to scroll to. Unless the track is held, it shows as much of the target as any
+// offset would.
 pub fn Track.offset_for(self, window: Window, target: Span, request: Request) -> Length {
   // It ends on a snap point if it heeds one that shows as much, unless nearest leaves it alone.
-  claim if @amount_shown(window, target, result) is some(amount) {
+  claim if not @is_held and @amount_shown(window, target, result) is some(amount) {
     (request.alignment == :nearest and result == @in_range(@offset))
       or @snaps.any(snap => @in_range(snap) == result)
       or every snap in @snaps {
@@ -140,6 +142,9 @@ pub fn Track.offset_for(self, window: Window, target: Span, request: Request) ->
           or not @heeds(window, target, request.alignment, @in_range(snap))
       }
   }
+
+  current = @in_range(@offset)
+  if @is_held { return current }
 
   alignment = request.alignment
   (at_start, at_end) = @aligned_offsets(window, target)
@@ -149,7 +154,6 @@ pub fn Track.offset_for(self, window: Window, target: Span, request: Request) ->
   first = @in_range(min(at_start, at_end))
   last = @in_range(max(at_start, at_end))
 
-  current = @in_range(@offset)
   if alignment == :nearest and first <= current <= last { return current }
 
   aim = @aim_for(window, target, request)

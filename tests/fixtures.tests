@@ -1,5 +1,5 @@
 // Areas and targets that the examples share.
-import intoview { Alignment, Area, Extent, Point, Rect, scroll_into_view }
+import intoview { Alignment, Area, Extent, Insets, Point, Rect, scroll_into_view }
 
 // A page that's 100 by 100, with content that's 1000 tall.
 pub fn page(offset: Int = 0) -> Area {
@@ -7,6 +7,16 @@ pub fn page(offset: Int = 0) -> Area {
     frame: Rect { width: 100, height: 100 },
     content: Extent { width: 100, height: 1000 },
     offset: Point { y: offset },
+  }
+}
+
+// A toolbar and the keyboard leave 56 to 360 of it open.
+pub fn phone(offset: Int = 0) -> Area {
+  Area {
+    frame: Rect { width: 360, height: 640 },
+    content: Extent { width: 360, height: 3000 },
+    offset: Point { y: offset },
+    covered: Insets { top: 56, bottom: 280 },
   }
 }
 

@@ -2,7 +2,7 @@
 import intoview {
   Alignment, Area, Coordinate, Extent, Insets, Outcome, Point, Rect, scroll_into_view,
 }
-import ./fixtures { card, carousel, page, placed, row, scrolled_y }
+import ./fixtures { card, carousel, page, phone, placed, row, scrolled_y }
 
 const largest = 1 << 53
 
@@ -11,16 +11,6 @@ fn roomy(top: Int, bottom: Int, snaps: List<Coordinate> = []) -> Area {
 }
 
 fn all_around(size: Int) -> Insets { Insets { top: size, right: size, bottom: size, left: size } }
-
-// A toolbar and the keyboard leave 56 to 360 of it open.
-fn phone(offset: Int = 0) -> Area {
-  Area {
-    frame: Rect { width: 360, height: 640 },
-    content: Extent { width: 360, height: 3000 },
-    offset: Point { y: offset },
-    covered: Insets { top: 56, bottom: 280 },
-  }
-}
 
 // Where one area lands. All of the target has to end up visible.
 fn landing(area: Area, target: Rect, alignment: Alignment, room: Insets) -> Point {
