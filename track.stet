@@ -55,8 +55,11 @@ pub fn Track.content_in(self, window: Window, offset: Coordinate) -> Span {
   Span { low: origin + window.low, high: origin + window.high }
 }
 
-// Returns all the content that scrolling can bring into a window.
+// Returns all the content that scrolling can bring into a window. A held track only reaches what it
+// shows now, so the tracks inside it have to put the target there.
 pub fn Track.reach(self, window: Window) -> Span {
+  if @is_held { return @content_in(window, @in_range(@offset)) }
+
   unscrolled = @content_in(window, 0)
   scrolled = @content_in(window, @max_offset())
   Span { low: min(unscrolled.low, scrolled.low), high: max(unscrolled.high, scrolled.high) }

@@ -21,12 +21,15 @@ test "the far corner of the largest content is reached exactly" {
 }
 
 test "any layout at all settles in range" (
-  areas: List<Area>,
+  drawn: List<Area>,
   target: Rect,
   x: Alignment,
   y: Alignment,
   room: Insets,
 ) {
+  // Few long chains are drawn with nothing held, so each is tried that way too.
+  released = drawn.map(area => Area { ..area, is_held_x: false, is_held_y: false })
+  areas = if each(false, true) { released } else { drawn }
   outcome = scroll_into_view(areas, target, x, y, room)
   for i, area in areas {
     expect 0 <= outcome.offsets[i].x <= max(area.content.width - area.frame.width, 0)

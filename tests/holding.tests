@@ -87,6 +87,38 @@ test "a held area that's overscrolled is pulled into range, and held there" {
     == Outcome { offsets: at([900, 420]), visibility: :whole }
 }
 
+test "a dialog lifts a field above the keyboard of a held page" {
+  // Only the dialog's top 110 is clear of the keyboard.
+  (areas, field) = ([placed(list(), 0, 700), held(phone(450))], row(1000, 40))
+  expect scroll_into_view(areas, field) == Outcome { offsets: at([930, 450]), visibility: :whole }
+  expect scrolled_y(areas, field, :center) == [965, 450]
+  expect scroll_into_view(areas, field, room: Insets { bottom: 16 }).offsets == at([946, 450])
+}
+
+test "a snap point is passed over if it leaves the target where a held page doesn't show it" {
+  dialog = placed(Area { ..list(), snaps_y: [850, 950] }, 0, 700)
+  expect scrolled_y([dialog, held(phone(450))], row(1000, 40)) == [950, 450]
+  expect scrolled_y([dialog, phone(450)], row(1000, 40)) == [850, 530]
+}
+
+test "the areas inside and outside a held one both scroll to what it shows" {
+  // The list shows the panel's top 50.
+  areas = [placed(page(), 0, 450), placed(held(list(300)), 0, 900), phone()]
+  expect scroll_into_view(areas, row(500, 20))
+    == Outcome { offsets: at([470, 300, 740]), visibility: :whole }
+}
+
+test "an area that a held page keeps out of sight stays" {
+  expect scroll_into_view([placed(list(7), 0, 700), held(phone())], row(1000, 40))
+    == Outcome { offsets: at([7, 0]), visibility: :hidden }
+}
+
+test "a caret on the edge of a held list is brought into view from inside that edge" {
+  areas = [placed(held(list(300)), 0, 900), phone()]
+  expect scroll_into_view(areas, row(300, 0))
+    == Outcome { offsets: at([300, 541]), visibility: :whole }
+}
+
 test "a hold is still there once new offsets have been applied" {
   areas = with_offsets([Area { ..held(page()), is_held_x: true }], at([300]))
   expect areas[0].is_held_x and areas[0].is_held_y

@@ -6,7 +6,7 @@ import intoview {
 }
 import random { Rng }
 
-const layouts_per_seed = 40
+const layouts_per_seed = 80
 
 // One axis of an area, and of a target.
 data Line {
@@ -17,6 +17,7 @@ data Line {
   covered_low: Int,
   covered_high: Int,
   is_reversed: Bool,
+  is_held: Bool = false,
   snaps: List<Coordinate>,
   room_low: Int,
   room_high: Int,
@@ -50,9 +51,14 @@ fn random_line(edit rng: Rng) -> Line {
   }
 }
 
+// At least half of the chains have nothing held, however deep they are.
 fn random_lines(edit rng: Rng, depth: Int) -> List<Line> {
+  has_holds = rng.below(2) == 0
   var lines = List<Line>()
-  for _ in 0..depth { lines.push(random_line(edit rng)) }
+  for _ in 0..depth {
+    lines.push(Line { ..random_line(edit rng), is_held: has_holds and rng.below(2) == 0 })
+  }
+
   lines
 }
 
@@ -85,6 +91,8 @@ fn areas_of(xs: [Line], ys: [Line]) -> List<Area> {
       snaps_x: x.snaps,
       snaps_y: y.snaps,
       room: Insets { top: y.room_low, right: x.room_high, bottom: y.room_high, left: x.room_low },
+      is_held_x: x.is_held,
+      is_held_y: y.is_held,
     }
   })
 }
@@ -95,6 +103,7 @@ fn room_of(x: Goal, y: Goal) -> Insets {
 
 fn rect_of(x: Goal, y: Goal) -> Rect { Rect { x: x.at, y: y.at, width: x.size, height: y.size } }
 fn Line.last_offset(self) -> Int { max(@content - @viewport, 0) }
+fn Line.current(self) -> Int { @offset.clamp(0, @last_offset()) }
 fn Line.low_edge(self) -> Int { @covered_low + @lost_low }
 fn Line.high_edge(self) -> Int { @viewport - @covered_high - @lost_high }
 
@@ -127,6 +136,7 @@ fn most_units(lines: [Line], chosen: List<Int>, goal: Goal) -> Int {
   line = lines.get(chosen.size) else return seen_units(lines, chosen, goal).size
   var most = 0
   for offset in 0..=line.last_offset() {
+    if line.is_held and offset != line.current() { continue }
     most = max(most, most_units(lines, chosen + [offset], goal))
   }
 
@@ -147,10 +157,14 @@ fn expected_visibility(columns: [Int], rows: [Int], target: Rect) -> Visibility 
 }
 
 fn check_axis(lines: [Line], offsets: [Int], goal: Goal) {
-  for i, line in lines { expect 0 <= offsets[i] <= line.last_offset() }
+  for i, line in lines {
+    expect 0 <= offsets[i] <= line.last_offset()
+    if line.is_held { expect offsets[i] == line.current() }
+  }
+
   expect seen_units(lines, offsets, goal).size == most_units(lines, [], goal)
 
-  before = lines.map(line => line.offset.clamp(0, line.last_offset()))
+  before = lines.map(line => line.current())
   if goal.alignment == :nearest and seen_units(lines, before, goal).size == max(goal.size, 1) {
     expect offsets == before
   }
@@ -228,15 +242,16 @@ fn shortfall(line: Line, offset: Int, goal: Goal) -> Int {
     .sum(gap => gap.size - seen_units([line], [offset], gap).size)
 }
 
-// Returns none if no offset shows any of the target.
+// Returns none if the area isn't held, and no offset shows any of the target.
 fn expected_offset(line: Line, goal: Goal) -> Int? {
+  if line.is_held { return line.current() }
   most = most_units([line], [], goal)
   if most == 0 { return none }
   best = List
     .filled_by(line.last_offset() + 1, i => Int(i))
     .filter(offset => seen_units([line], [offset], goal).size == most)
 
-  current = line.offset.clamp(0, line.last_offset())
+  current = line.current()
   if goal.alignment == :nearest and best.has(current) { return current }
 
   preferred = try best.min_by(offset => misalignment(line, offset, goal))
@@ -278,7 +293,7 @@ fn reachable_part(lines: [Line], goal: Goal) -> Line? {
 
 // Searches each area in turn, for the units of the target that the one inside it shows.
 fn expected_offsets(lines: [Line], target: Goal) -> List<Int> {
-  var offsets = lines.map(line => line.offset.clamp(0, line.last_offset())), goal = target
+  var offsets = lines.map(line => line.current()), goal = target
   for i in 0..lines.size {
     line = reachable_part(lines[i..], goal) else break
     offsets[i] = expected_offset(line, goal) else closer_end(line, goal)
