@@ -103,6 +103,8 @@ pub spec fn carried_to(tracks: [Track], target: Span, request: Request, i: Int) 
 }
 
 pub spec fn offset_at(tracks: [Track], target: Span, request: Request, i: Int) -> Int {
+  claim if tracks.get(i) is some(held) and held.is_held { result == held.in_range(held.offset) }
+
   track = tracks.get(i) else return 0
   carried = carried_to(tracks, target, request, i)
   step_outward(track, window_at(tracks, i), carried, request).offset

@@ -46,6 +46,7 @@ pub spec data Line {
   uncovered: Stretch,  // It's measured from the frame's left or top.
   offset: Int,
   is_reversed: Bool,
+  is_held: Bool,
   snaps: List<Coordinate>,
 }
 
@@ -57,6 +58,7 @@ pub spec fn line_of(area: Area, axis: Axis) -> Line {
       uncovered: Stretch { low: area.covered.left, high: area.frame.width - area.covered.right },
       offset: area.offset.x,
       is_reversed: area.is_reversed_x,
+      is_held: area.is_held_x,
       snaps: area.snaps_x,
     }
     :y => Line {
@@ -65,17 +67,22 @@ pub spec fn line_of(area: Area, axis: Axis) -> Line {
       uncovered: Stretch { low: area.covered.top, high: area.frame.height - area.covered.bottom },
       offset: area.offset.y,
       is_reversed: area.is_reversed_y,
+      is_held: area.is_held_y,
       snaps: area.snaps_y,
     }
   }
 }
 
 pub spec fn Line.last_offset(self) -> Int { max(@overflow, 0) }
-pub spec fn Line.allows(self, offset: Int) -> Bool { 0 <= offset <= @last_offset() }
 spec fn Line.pulled_in(self, offset: Int) -> Int { min(max(offset, 0), @last_offset()) }
 
 // Where the area starts from. An offset that's out of range is first pulled to the nearer end.
 pub spec fn Line.current(self) -> Int { @pulled_in(@offset) }
+
+// Says that the area may be scrolled to an offset. That's any in range, unless it's held.
+pub spec fn Line.allows(self, offset: Int) -> Bool {
+  if @is_held { offset == @current() } else { 0 <= offset <= @last_offset() }
+}
 
 // A snap point that's out of range stands for that end of the range.
 pub spec fn Line.snaps_at(self, offset: Int) -> Bool {
@@ -87,7 +94,8 @@ pub spec fn Line.shift(self, offset: Int) -> Int {
   if @is_reversed { offset - @overflow } else { -offset }
 }
 
-// Says that there's an offset for each area, and that they're in range on one axis.
+// Says that there's an offset for each area, and that on one axis they're in range and keep any
+// holds.
 pub spec fn are_allowed(areas: [Area], offsets: [Point], axis: Axis) -> Bool {
   offsets.size == areas.size
     and every i in 0..areas.size { line_of(areas[i], axis).allows(along(offsets[i], axis)) }
@@ -113,7 +121,7 @@ pub spec fn is_clear(areas: [Area], offsets: [Point], axis: Axis, i: Int, part: 
 }
 
 // Says that `other` is another way for area i to show the whole target along an axis: the areas
-// inside it are left at `offsets`, and the rest are anywhere in range.
+// inside it are left at `offsets`, and the rest are anywhere that their ranges and holds allow.
 pub spec fn also_shows_all(
   areas: [Area],
   offsets: [Point],
@@ -165,7 +173,7 @@ spec fn Stretch.through(self, opening: Stretch) -> Stretch? {
 }
 
 // An area's opening is the part of its frame that's uncovered, and that the areas outside it could
-// scroll into view.
+// scroll into view while keeping their holds.
 pub spec fn opening_of(areas: [Area], axis: Axis, i: Int) -> Stretch? {
   decreases areas.size - i
 
@@ -175,7 +183,8 @@ pub spec fn opening_of(areas: [Area], axis: Axis, i: Int) -> Stretch? {
 
   outer = line_of(areas[i + 1], axis)
   outer_opening = try opening_of(areas, axis, i + 1)
-  (first, last) = (outer.shift(0), outer.shift(outer.last_offset()))
+  first = outer.shift(if outer.is_held { outer.current() } else { 0 })
+  last = outer.shift(if outer.is_held { outer.current() } else { outer.last_offset() })
   reach = Stretch {
     low: outer_opening.low - max(first, last),
     high: outer_opening.high - min(first, last),

@@ -173,8 +173,8 @@ pub proof fn nearest_leaves_its_axis_alone(
   chain.stays(tracks_of(areas, axis), span_of(target, axis), request_of(:nearest, room, axis), 0)
 }
 
-// No offsets in range show more of the target, in width or in height. So if any show all of it,
-// then no snap point, cover or alignment keeps it from being shown.
+// No offsets that are in range and keep the holds show more of the target, in width or in height.
+// So if any show all of it, then no snap point, cover or alignment keeps it from being shown.
 pub proof fn no_offsets_show_more(
   areas: [Area],
   target: Rect,
@@ -183,8 +183,7 @@ pub proof fn no_offsets_show_more(
   room: Insets,
   other: [Point],
 ) {
-  require other.size == areas.size
-  require every i in 0..areas.size { is_in_range(areas[i], other[i]) }
+  require are_allowed(areas, other, :x) and are_allowed(areas, other, :y)
 
   spec outcome = scroll_into_view(areas, target, horizontal, vertical, room)
 
@@ -215,8 +214,8 @@ pub proof fn no_offsets_show_more(
   )
 }
 
-// Each area shows as much as any of its offsets would, or else comes as near as it can. One that
-// has nothing to show, or nowhere to show it, stays where it is.
+// Each area shows as much as any offset that it allows would, or else comes as near as it can. One
+// that has nothing to show, or nowhere to show it, stays where it is.
 pub proof fn each_area_shows_the_most(
   areas: [Area],
   target: Rect,
@@ -242,8 +241,8 @@ pub proof fn each_area_shows_the_most(
 }
 
 // If a snap point that the area heeds would show as much, it lands on one that it heeds, unless
-// nearest mode leaves it alone. Where nothing can be shown, a snap point only counts if it comes as
-// near as the area can.
+// it's held or nearest mode leaves it alone. Where nothing can be shown, a snap point only counts
+// if it comes as near as the area can.
 pub proof fn each_area_snaps(
   areas: [Area],
   target: Rect,
@@ -255,6 +254,7 @@ pub proof fn each_area_snaps(
   snap: Int,
 ) {
   require 0 <= i < areas.size and line_of(areas[i], axis).snaps_at(snap)
+  require line_of(areas[i], axis).allows(snap)
 
   spec offsets = scroll_into_view(areas, target, horizontal, vertical, room).offsets
   spec landed = along(offsets[i], axis)
@@ -528,8 +528,8 @@ pub proof fn room_hides_nothing(
   )
 }
 
-// If any offset in range would leave all the room that was asked for, then the area does, unless it
-// lands on a snap point or nearest mode leaves it alone.
+// If an offset that it allows would leave all the room that was asked for, then the area does,
+// unless it lands on a snap point or nearest mode leaves it alone.
 pub proof fn no_room_is_withheld(
   areas: [Area],
   target: Rect,

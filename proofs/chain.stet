@@ -1,10 +1,13 @@
 // The inductions behind proved.stet, each for one axis.
 part of chain
 
-// Says that two chains differ only in their offsets.
+// Says that two chains differ only in their offsets, and that each held track is held at one place.
 pub spec fn is_same_layout(tracks: [Track], other: [Track]) -> Bool {
-  other.size == tracks.size
-    and every i in 0..tracks.size { other[i] == Track { ..tracks[i], offset: other[i].offset } }
+  other.size == tracks.size and every i in 0..tracks.size {
+    other[i] == Track { ..tracks[i], offset: other[i].offset }
+      and (not tracks[i].is_held
+        or tracks[i].in_range(other[i].offset) == tracks[i].in_range(tracks[i].offset))
+  }
 }
 
 // Says that `scrolled` is what `scroll` makes of a chain.

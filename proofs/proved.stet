@@ -150,7 +150,7 @@ proof fn track_snaps(
   spec view = view_from(area, axis, window, part, room)
   spec landed = track_of(area, axis).offset_for(window, part, request_of(alignment, room, axis))
 
-  require view.line.snaps_at(snap)
+  require view.line.snaps_at(snap) and view.line.allows(snap)
 
   claim if view.heeds(snap, alignment) and view.shown(snap) >= view.shown(landed) {
     view.heeds(landed, alignment) or (alignment == :nearest and landed == view.line.current())
@@ -172,7 +172,7 @@ proof fn aim_measures_alike(
   spec view = view_from(area, axis, window, part, room)
   spec aim = track_of(area, axis).aim_for(window, part, request_of(alignment, room, axis))
 
-  require view.line.allows(offset)
+  require not view.line.is_held and view.line.allows(offset)
 
   claim view.miss(offset, alignment)
     == view.miss(aim.preferred, alignment) + (offset - aim.preferred).abs()
@@ -195,7 +195,7 @@ proof fn track_meets_its_aim(
   spec aim = track_of(area, axis).aim_for(window, part, request)
   spec landed = track_of(area, axis).offset_for(window, part, request)
 
-  require view.line.allows(rival)
+  require not view.line.is_held and view.line.allows(rival)
 
   claim view.shown(landed) >= view.shown(aim.first)
   claim if view.shown(rival) >= view.shown(landed)
@@ -239,13 +239,15 @@ proof fn track_is_aligned(
     view.shown(landed) > view.shown(view.line.current())
   }
 
-  track_meets_its_aim(area, axis, window, part, alignment, room, rival)
-  aim_measures_alike(area, axis, window, part, alignment, room, landed)
-  aim_measures_alike(area, axis, window, part, alignment, room, rival)
-  snaps_alike(area, axis, landed)
+  if not view.line.is_held {
+    track_meets_its_aim(area, axis, window, part, alignment, room, rival)
+    aim_measures_alike(area, axis, window, part, alignment, room, landed)
+    aim_measures_alike(area, axis, window, part, alignment, room, rival)
+    snaps_alike(area, axis, landed)
+  }
 }
 
-// An opening leaves out nothing that some offsets in range would show.
+// An opening leaves out nothing that some allowed offsets would show.
 proof fn clear_is_in_opening(areas: [Area], other: [Point], axis: Axis, i: Int, part: Stretch) {
   require 0 <= i < areas.size and are_allowed(areas, other, axis)
   require part.low < part.high and is_clear(areas, other, axis, i, part)
