@@ -153,6 +153,16 @@ pub spec fn differ_in_room(areas: [Area], other: [Area]) -> Bool {
     and every i in 0..areas.size { other[i] == Area { ..areas[i], room: other[i].room } }
 }
 
+// Says that two chains are the same, apart from which areas are held on one axis.
+pub spec fn differ_in_holds(areas: [Area], other: [Area], axis: Axis) -> Bool {
+  other.size == areas.size and every i in 0..areas.size {
+    other[i] == match axis {
+      :x => Area { ..areas[i], is_held_x: other[i].is_held_x }
+      :y => Area { ..areas[i], is_held_y: other[i].is_held_y }
+    }
+  }
+}
+
 // How much two stretches have in common. If they're apart, it's negative by the gap between them.
 pub spec fn Stretch.overlap(self, other: Stretch) -> Int {
   min(@high, other.high) - max(@low, other.low)

@@ -7,8 +7,8 @@ import ./intoview {
   with_offsets, x_request, x_span, x_track, y_request, y_span, y_track,
 }
 import ./meaning {
-  Axis, Stretch, View, along, also_shows_all, are_allowed, differ_in_room, differ_in_snaps,
-  is_clear, is_in_view, line_of, opening_of, part_in, room_of, stretch_of, view_of,
+  Axis, Stretch, View, along, also_shows_all, are_allowed, differ_in_holds, differ_in_room,
+  differ_in_snaps, is_clear, is_in_view, line_of, opening_of, part_in, room_of, stretch_of, view_of,
 }
 import ./span { Length, Span }
 import ./track { Request, Track, Window }
@@ -564,4 +564,45 @@ pub proof fn no_room_changes_no_rule(view: View, offset: Int) {
       or view.part.high - view.part.low >= view.opening.high - view.opening.low {
     view.shortfall(offset) == 0
   }
+}
+
+// No target, alignment, snap point or room moves an area along an axis that's held. If it was out
+// of range, it's only pulled in.
+pub proof fn held_area_stays(
+  areas: [Area],
+  target: Rect,
+  horizontal: Alignment,
+  vertical: Alignment,
+  room: Insets,
+  axis: Axis,
+  i: Int,
+) {
+  require 0 <= i < areas.size and line_of(areas[i], axis).is_held
+
+  spec line = line_of(areas[i], axis)
+  spec landed = along(scroll_into_view(areas, target, horizontal, vertical, room).offsets[i], axis)
+
+  claim landed == line.current()
+  claim if 0 <= line.offset <= line.last_offset() { landed == line.offset }
+}
+
+// Holding areas on one axis changes no offset on the other.
+pub proof fn holds_leave_the_other_axis_alone(
+  areas: [Area],
+  target: Rect,
+  horizontal: Alignment,
+  vertical: Alignment,
+  room: Insets,
+  axis: Axis,
+  other: [Area],
+) {
+  require differ_in_holds(areas, other, axis)
+
+  spec offsets = scroll_into_view(areas, target, horizontal, vertical, room).offsets
+  spec rival = scroll_into_view(other, target, horizontal, vertical, room).offsets
+  spec across = if axis == :x { Axis.y } else { Axis.x }
+
+  claim every i in 0..areas.size { along(offsets[i], across) == along(rival[i], across) }
+
+  prove tracks_of(areas, across) == tracks_of(other, across)
 }
