@@ -108,3 +108,32 @@ test "every area of a very deep chain leaves room" {
   expect outcome.offsets.count(offset => offset == Point { y: 50 }) == 200_000
   expect outcome.visibility == :whole
 }
+
+test "a very deep chain is scrolled all the way out, through every second area that's held" {
+  free = Area {
+    frame: Rect { y: 50, width: 10, height: 10 },
+    content: Extent { width: 10, height: 100 },
+  }
+
+  // A held area shows the bottom half of the one inside it, which puts the target there.
+  held = Area { ..free, offset: Point { y: 55 }, is_held_y: true }
+  areas = List.filled_by(200_000, i => if i % 2 == 0 { free } else { held })
+  outcome = scroll_into_view(areas, Rect { y: 50, width: 10, height: 4 }, vertical: :start)
+  expect outcome.offsets
+    == List.filled_by(200_000, i => Point { y: if i % 2 == 0 { 45 } else { 55 } })
+  expect outcome.visibility == :whole
+}
+
+test "the largest content is held at its far end, whatever its million snap points" {
+  area = Area {
+    frame: Rect { width: 100, height: 10 },
+    content: Extent { width: largest, height: 10 },
+    offset: Point { x: largest },
+    snaps_x: List.filled_by(1_000_000, i => Coordinate(largest - 101 - i)),
+    is_held_x: true,
+  }
+
+  outcome = scroll_into_view([area], Rect { x: largest - 101, width: 2, height: 10 }, :start)
+  expect outcome.offsets == [Point { x: largest - 100 }]
+  expect outcome.visibility == :partial(Rect { x: largest - 100, width: 1, height: 10 })
+}
