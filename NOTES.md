@@ -34,8 +34,8 @@ None.
 
 ## Other rules
 - An offset that's out of range, as in a rubber-band overscroll, is first pulled to the nearer end,
-  even if the target is visible. Nearest doesn't then snap it if the target shows. A held area is pulled in
-  too, because of rule 1, and is held there.
+  even if the target is visible. Nearest doesn't then snap it if the target shows. A held area is
+  pulled in too, because of rule 1, and is held there.
 - An area counts as covered any part of itself that the outer areas could never show, such as the foot
   of a panel under the keyboard of a page that can't scroll, or that's held.
 - What a snap point shows is measured in its own area, and not on the screen. A panel that could show

@@ -107,17 +107,37 @@ On each axis, an area then decides in this order:
 4. Of those, it takes the closest to what the alignment asks for without room. So `:center` leaves the
    middle only as far as the room requires.
 
+## Holding an area still
+Set `is_held_x`, `is_held_y` or both on an area that shouldn't be scrolled, such as the page behind a
+dialog.
+
+```stet
+outcome = scroll_into_view([dialog, Area { ..page, is_held_y: true }], field, vertical: :center)
+```
+
+Along a held axis, alignment, snap points and room don't apply to the area. It stays where it is, even
+if that leaves the target out of sight, though an offset that's out of range is still pulled in.
+
+Its frame and covers still cut the target off. The areas inside it scroll to put the target where it
+shows, and those around it scroll to the part that it shows. If it shows none, those around it stay
+where they are on that axis, and so does an area that it keeps wholly out of sight. `with_offsets` keeps
+the holds, and `visibility` pays no heed to them.
+
 ## What's proved
-These hold of the public calls, for every chain of areas and with any room. The first two are in
-intoview.stet, and the rest are in proved.stet.
+These are true of the public calls, for every chain of areas and with any room and holds. The first
+three are in intoview.stet, and the rest are in proved.stet.
 - `scroll_into_view` always returns, and never panics.
 - Every new offset is within its area's range.
+- `with_offsets` changes nothing but the offsets, so a hold is still there afterward.
+- An area doesn't move along an axis that's held, unless its offset was out of range. Then it's only
+  pulled to the nearer end.
+- Holding areas on one axis changes no offset on the other.
 - With `:nearest` on both axes, a target that's already fully visible moves nothing. With `:nearest` on
   one, a target that's in view along that axis moves nothing along it, whatever the other axis does.
   Both suppose that the offsets were in range.
 - Asking again, in any alignment, gives the same offsets.
-- No other offsets in range would show a wider or a taller part of the target. So no snap point hides
-  a target that could be shown.
+- No other offsets that are in range and keep the holds would show a wider or a taller part of the
+  target. So no snap point hides a target that could be shown.
 - As wide and as tall a part of the target ends up visible whatever room the request and the areas ask
   for, and if they ask for none.
 - With `:start` or `:end` on an axis where the target has some size, the same piece of it ends up
@@ -126,14 +146,15 @@ intoview.stet, and the rest are in proved.stet.
 - A piece of the target is reported as visible exactly when every area draws it clear of its covers.
   For a caret, which has no width or no height, they have to draw the unit on one side of it.
 
-The next rules hold for each area of the chain, on each axis, and together they leave it just one
-offset. An area's *opening* is what's uncovered and could be scrolled into view by the outer areas,
-and its *part* is what the inner areas show of the target through theirs. For a caret on the edge of
-one, it's the unit just inside that edge. An area *heeds* all of its snap points, unless its part is
-longer than its opening. Then `:nearest` still heeds all, `:start` and `:end` heed none, and `:center`
-heeds those that leave the exact middle of the part in the opening, or on its very edge. An offset's
-*shortfall* is how much of the room it fails to leave, after any sharing, with both sides added. With no
-room, that's always 0. meaning.stet defines those words without any of the package's code.
+The next rules are true of each area of the chain, on each axis where it isn't held, and together they
+leave it just one offset. An area's *opening* is what's uncovered and could be scrolled into view by the
+outer areas without moving a held one, and its *part* is what the inner areas show of the target through
+theirs. For a caret on the edge of one, it's the unit just inside that edge. An area *heeds* all of its
+snap points, unless its part is longer than its opening. Then `:nearest` still heeds all, `:start` and
+`:end` heed none, and `:center` heeds those that leave the exact middle of the part in the opening, or
+on its very edge. An offset's *shortfall* is how much of the room it fails to leave, after any sharing,
+with both sides added. With no room, that's always 0. meaning.stet defines those words without any of
+the package's code.
 - It shows as much of its part in its opening as any offset would, or else comes as near as it can.
   With no part or no opening, it's only pulled into range.
 - If it can show some of its part, and a snap point that it heeds would show as much, it lands on one
@@ -151,7 +172,7 @@ room, that's always 0. meaning.stet defines those words without any of the packa
   request's, on each side.
 
 Two more compare it with other ways to scroll the chain. Leave the inner areas where they landed, and
-take any offsets in range for the rest that show the whole target along an axis.
+take any offsets in range for the rest that keep the holds and show the whole target along an axis.
 - If they put this area on a snap point, then it lands on one too, unless nearest mode leaves it alone.
 - Unless they give up a snap point or have a greater shortfall here, they move it no less than
   `:nearest` does, and bring the target no closer to the edge than `:start` or `:end` does.
@@ -164,8 +185,9 @@ and an outer area may cut off the room that an inner one left. And `:center` goe
 area's own part, so an outer area may still cut off the target's middle.
 
 ## What's only tested
-That both alignments default to `:nearest` and all room to 0, that a chain of 200,000 areas or a million
-snap points is handled within a test's time limit, and the demo. Nothing is proved about time or memory.
+That by default both alignments are `:nearest`, all room is 0 and nothing is held, that a chain of
+200,000 areas or a million snap points is handled within a test's time limit, and the demo. Nothing is
+proved about time or memory.
 
 The tests also check the proved rules another way, with worked examples and against a search of every
 offset in small random chains. That search checks the exact offsets of up to four areas.
