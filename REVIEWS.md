@@ -1,0 +1,38 @@
+# Reviews
+
+## 2027-01-07, of 4993d3b
+**No bug found.**
+
+I tried the package from a separate program that imports it as README.md says:
+- README.md's example, the demo, and cases from the ticket on holding.
+- A million random chains of up to six areas, in four scales from single units to 2^46, with covers,
+  snap points, room, holds and both directions. Each was built around offsets that show the whole
+  target. It was always shown, and nearest moved nothing from those offsets.
+- The same chains with a longer or misplaced target. The offsets stayed the same when I asked twice,
+  swapped the axes, mirrored the layout, reordered and repeated the snap points, moved the request's
+  room into the areas, or held every area where it had landed. Where the innermost area was held, the
+  others treated it just like one that can't scroll.
+- A million areas took 0.5 s, and ten million snap points 0.1 s, even when they all tied. Time grew in
+  step with the input.
+- The gaps that README.md and NOTES.md name. Those that the owner's tickets have settled aren't repeated.
+
+### For the owner to decide
+These follow the written rules, but could hurt a user. "The page" is 640 tall with content of 3000, and
+has its top 56 and bottom 280 covered. Offsets are 0 unless given.
+
+1. **Start and end can hide both ends of a long target, when two areas run in opposite directions.** A
+   reversed chat list is 600 tall with content of 3000, and is at 700 in the page. A message is at 1000,
+   and 1000 tall. Start gives 1000 and 644, and shows 1400 to 1704. End gives 1400 and 940, and shows
+   1296 to 1600. Each area goes by its own direction, so no alignment shows either end, though other
+   offsets would. Should the innermost area's direction pick the edge for a long target?
+2. **A held area still jumps if it's overscrolled.** A list is 200 tall with content of 2000, and is held
+   at -60 while a finger drags it. For a target at 1000 and 40 tall, it gives 0, and the target is
+   hidden. That's the pull from under the reader's finger that a hold is meant to stop, but SPEC.md
+   wants every offset in range. Should a hold win?
+3. **The page scrolls for a target that a hold keeps hidden on the other axis.** In README.md's first
+   example, hold the carousel across and use nearest. The page goes to 610, and the hit is still hidden.
+   Should nothing move when none of the target can be shown?
+4. **A caret at the start of a page leaves a pager on the page before.** A pager is 320 wide with content
+   of 1600, and snaps at every 320. For a target at 960 with no width, nearest gives 640 and reports it
+   as wholly visible, though the text after it is out of sight. With a width of 1, it gives 960.
+   README.md warns of this. Should a caret prefer the unit after it?
