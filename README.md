@@ -126,63 +126,64 @@ the holds, and `visibility` pays no heed to them.
 ## What's proved
 These are true of the public calls, for every chain of areas and with any room and holds. The first
 three are in intoview.stet, and the rest are in proved.stet.
+
+### Of the whole chain
 - `scroll_into_view` always returns, and never panics.
 - Every new offset is within its area's range.
 - `with_offsets` changes nothing but the offsets, so a hold is still there afterward.
-- An area doesn't move along an axis that's held, unless its offset was out of range. Then it's only
-  pulled to the nearer end.
+- An area doesn't move along an axis that's held.
 - Holding areas on one axis changes no offset on the other.
 - With `:nearest` on both axes, a target that's already fully visible moves nothing. With `:nearest` on
   one, a target that's in view along that axis moves nothing along it, whatever the other axis does.
-  Both suppose that the offsets were in range.
-- Asking again, in any alignment, gives the same offsets.
+- Once the new offsets are applied, the same request gives them again, in any alignment.
 - No other offsets that are in range and keep the holds would show a wider or a taller part of the
   target. So no snap point hides a target that could be shown.
-- As wide and as tall a part of the target ends up visible whatever room the request and the areas ask
-  for, and if they ask for none.
-- With `:start` or `:end` on an axis where the target has some size, the same piece of it ends up
-  visible whatever that axis's snap points are, and if there are none. So no snap point hides an edge
-  of a long target that would show without it.
+- Room makes no difference to how wide and how tall a part of the target ends up visible.
+- With `:start` or `:end` on an axis where the target has some size, that axis's snap points make no
+  difference to which piece of it ends up visible.
 - A piece of the target is reported as visible exactly when every area draws it clear of its covers.
   For a caret, which has no width or no height, they have to draw the unit on one side of it.
 
-The next rules are true of each area of the chain, on each axis where it isn't held, and together they
-leave it just one offset. An area's *opening* is what's uncovered and could be scrolled into view by the
-outer areas without moving a held one, and its *part* is what the inner areas show of the target through
-theirs. For a caret on the edge of one, it's the unit just inside that edge. An area *heeds* all of its
-snap points, unless its part is longer than its opening. Then `:nearest` still heeds all, `:start` and
-`:end` heed none, and `:center` heeds those that leave the exact middle of the part in the opening, or
-on its very edge. An offset's *shortfall* is how much of the room it fails to leave, after any sharing,
-with both sides added. With no room, that's always 0. meaning.stet defines those words without any of
-the package's code.
-- It shows as much of its part in its opening as any offset would, or else comes as near as it can.
-  With no part or no opening, it's only pulled into range.
-- If it can show some of its part, and a snap point that it heeds would show as much, it lands on one
-  that it heeds, unless nearest mode leaves it alone.
-- Unless nearest mode leaves it alone, it has the least shortfall of the heeded snap points that show as
-  much, or of all the offsets that do if it doesn't land on one.
-- Of the heeded snap points that show as much with that shortfall, it takes the closest to what the
-  alignment asks for without room, and the lower one of a tie. A center that falls between two offsets
-  is first rounded down.
-- If it doesn't land on a snap point that it heeds, `:start`, `:center` and `:end` put the part at that
-  place in the opening, or as close as the range allows without a greater shortfall.
-- `:nearest` only moves to show more or to come nearer, and then as little as the rules above allow.
-- If an offset in range would leave all the room on both sides, then it leaves all of it, unless it
-  lands on a snap point or nearest mode leaves it alone. That's the larger of its own room and the
-  request's, on each side.
+### Of each area
+These rules are for one area, on an axis where it isn't held. They use four words, which meaning.stet
+defines without any of the package's code.
 
-Two more compare it with other ways to scroll the chain. Leave the inner areas where they landed, and
-take any offsets in range for the rest that keep the holds and show the whole target along an axis.
-- If they put this area on a snap point, then it lands on one too, unless nearest mode leaves it alone.
-- Unless they give up a snap point or have a greater shortfall here, they move it no less than
-  `:nearest` does, and bring the target no closer to the edge than `:start` or `:end` does.
+| Word | What it means |
+|-|-|
+| *opening* | What's uncovered in the area, and could be scrolled into view by the outer areas without moving a held one. |
+| *part* | What the inner areas show of the target through their openings. For a caret on the edge of one, it's the unit just inside that edge. |
+| *heeds* | An area heeds all of its snap points, unless its part is longer than its opening. Then `:nearest` still heeds all, `:start` and `:end` heed none, and `:center` heeds those that leave the exact middle of the part in the opening, or on its very edge. |
+| *shortfall* | How much of the room an offset fails to leave, after any sharing, with both sides added. With no room, it's 0. |
 
-**Where the proofs stop.** An offset that's out of range is first pulled in, and these rules count
-movement from there. So an area that nearest mode "leaves alone" may have been pulled to an end that's
-no snap point. Snapping, room and least movement are proved area by area, from the inside out. They
-aren't promised of the chain as a whole: other offsets may move less in total, or let more areas snap,
-and an outer area may cut off the room that an inner one left. And `:center` goes by the middle of each
-area's own part, so an outer area may still cut off the target's middle.
+An area with no part or no opening stays where it is. Any other narrows down the offsets in its range by
+these steps, which leave just one:
+1. It keeps those that show the most of its part in its opening. If none shows any, it goes as near as
+   it can.
+2. With `:nearest`, it stays where it is if that's one of them, and the later steps don't apply.
+3. If any of them are snap points that it heeds, it keeps just those.
+4. It keeps those with the least shortfall.
+5. It takes the closest to what the alignment asks for without room, and the lower one of a tie.
+   `:nearest` asks for the offset that the area has, and a center between two offsets is rounded down.
+
+Three more rules hold, unless `:nearest` leaves the area where it is. In the last two, *another way*
+means any offsets in range that show the whole target along the axis, keep the holds, and leave the
+inner areas where they landed.
+- If an offset in range would leave all the room on both sides, the area leaves all of it, or else
+  lands on a snap point. On each side, the room is the larger of its own and the request's.
+- If another way puts the area on a snap point, then it lands on one too.
+- Another way can't move the area less than `:nearest` does, or bring the target closer to the area's
+  edge than `:start` or `:end` does, unless it gives up snapping or has a greater shortfall there.
+
+### Where the proofs stop
+- An overscrolled area does move, even if it's held or the target is visible. It's first pulled to the
+  nearer end of its range, which may be no snap point. The rule that a visible target moves nothing
+  supposes that no area was overscrolled, and the other rules count movement from that end.
+- Snapping, room and least movement are proved area by area, from the inside out. Other offsets may
+  move less in total, or let more areas snap, and an outer area may cut off the room that an inner one
+  left.
+- Alignment is proved area by area too, so a long target may not show the place that you asked for. With
+  `:center`, an outer area may cut off its middle. With `:start` or `:end`, two areas that run in
+  opposite directions go for opposite edges, and may hide both of its ends.
 
 ## What's only tested
 That by default both alignments are `:nearest`, all room is 0 and nothing is held, that a chain of
