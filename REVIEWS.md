@@ -36,3 +36,38 @@ has its top 56 and bottom 280 covered. Offsets are 0 unless given.
    of 1600, and snaps at every 320. For a target at 960 with no width, nearest gives 640 and reports it
    as wholly visible, though the text after it is out of sight. With a width of 1, it gives 960.
    README.md warns of this. Should a caret prefer the unit after it?
+
+## 2027-01-07, of a55895c
+**No bug found.**
+
+The review above compared the package's answers with each other, so I looked at these instead:
+- Exact answers, against a slow model that I wrote in Python from the tickets and README.md, with sets
+  of units and a search of every offset. In 500,000 random chains of up to eight areas, the offsets and
+  the visibility before and after all matched. They had carets, overscroll, short content, targets
+  outside the content, and every feature on both axes at once.
+- 2,000 sessions of 50 requests, each starting from the last answer. In between, a keyboard came and
+  went, content and frames changed size, and holds and directions changed. Every offset matched.
+- Other builds of a caller: development, JavaScript and Wasm. Each gave the native build's answers on
+  those chains, and on 300,000 more with numbers around 2^31, 2^32 and 2^53.
+- `stet release` of a fresh clone, which passes. The package has no `export fn`, so a caller in another
+  language needs a wrapper in Stet. README.md promises no more.
+
+### For the owner to decide
+These follow the written rules too, and add to the four above. "The page" is the same, and offsets are 0
+unless given.
+
+5. **Nearest can leave a field flush against the keyboard, though it had to scroll and room could be
+   given.** A panel is 600 tall with content of 3000, and its offset is 720. It's at 2400 in the page. A
+   hidden field is at 1000, and 40 tall, with 16 of room at the bottom. Nearest gives 720 and 2360, which
+   leaves no room: the panel stays, and the page is at the end of its range. With the panel at 736, it
+   would get all 16. Should an inner area move for room that the outer ones can't give?
+6. **Nearest can lose a reader's place in a long target, and show no more of it.** A panel is 600 tall
+   with content of 9000, snaps at 0 and 3000, and its offset is 999. It's at 700 in the page, whose offset
+   is 645. An article is at 1000, and 4000 tall, and 1000 to 1304 of it already fills the page. Nearest
+   sends the panel to 3000, and shows 3001 to 3305. It happens without snap points too: from 800 and
+   844, the panel goes to 1000, and the heading is scrolled away. The owner has settled that an area
+   measures what it shows by itself, but should nearest stay when no offsets would show more on screen?
+7. **The page doesn't move at all for a text box that can't clear the keyboard.** For a target at 2900
+   and 20 tall, the page goes to 2360, as near as it can. Describe the same field as a text box of that
+   size with the target inside, and the page stays at 0 in every alignment. It's hidden either way, but
+   only the first is in view once the keyboard closes. Should the page go as near as it can for both?
