@@ -2,7 +2,7 @@
 import intoview {
   Alignment, Area, Coordinate, Extent, Insets, Outcome, Point, Rect, scroll_into_view,
 }
-import ./fixtures { card, carousel, page, placed, row, scrolled_x, scrolled_y }
+import ./fixtures { card, carousel, page, phone, placed, row, scrolled_x, scrolled_y }
 
 fn column(height: Int, content: Int, snaps: List<Coordinate>) -> Area {
   Area {
@@ -14,6 +14,10 @@ fn column(height: Int, content: Int, snaps: List<Coordinate>) -> Area {
 
 fn under_toolbar(snaps: List<Coordinate>) -> Area {
   Area { ..column(640, 9000, snaps), covered: Insets { top: 56 } }
+}
+
+fn outcome_y(offsets: [Int], shown: Rect) -> Outcome {
+  Outcome { offsets: offsets.map(y => Point { y }), visibility: :partial(shown) }
 }
 
 test "start and end show that edge of a long article, and nearest still snaps" {
@@ -122,4 +126,73 @@ test "an outer area centers its own part, which a snap point may have moved off 
   areas = [Area { ..page(), snaps_y: [400] }, column(50, 100, [])]
   expect scroll_into_view(areas, row(100, 800), vertical: :center)
     == Outcome { offsets: [Point { y: 400 }, Point { y: 25 }], visibility: :partial(row(425, 50)) }
+}
+
+fn chat_list() -> Area {
+  placed(Area { ..column(600, 3000, []), is_reversed_y: true }, 0, 700)
+}
+
+test "in a chat list that starts at the bottom, start shows a message's foot, and end its head" {
+  (areas, message) = ([chat_list(), phone()], row(1000, 1000))
+  expect scroll_into_view(areas, message, vertical: :start)
+    == outcome_y([1000, 940], row(1696, 304))
+  expect scroll_into_view(areas, message, vertical: :end) == outcome_y([1400, 644], row(1000, 304))
+  expect scrolled_y(areas, message, :center) == [1200, 792]
+  expect scrolled_y(areas, message, :nearest) == [1000, 644]
+}
+
+test "the innermost area picks the edge even if it's held, or can't scroll" {
+  held = Area { ..chat_list(), offset: Point { y: 1000 }, is_held_y: true }
+  expect scrolled_y([held, phone()], row(1000, 1000), :start) == [1000, 940]
+  expect scroll_into_view([held, phone()], row(1000, 1000), vertical: :end)
+    == outcome_y([1000, 644], row(1400, 304))
+
+  fixed = Area { ..chat_list(), content: Extent { width: 100, height: 600 } }
+  expect scroll_into_view([fixed, phone()], row(0, 600), vertical: :start)
+    == outcome_y([0, 940], row(296, 304))
+}
+
+test "the page goes by the list's direction only if the message is longer than its opening" {
+  areas = [chat_list(), phone()]
+  expect scroll_into_view(areas, row(1000, 400), vertical: :start)
+    == outcome_y([1600, 940], row(1096, 304))
+  expect scroll_into_view(areas, row(1000, 400), vertical: :end)
+    == outcome_y([1400, 644], row(1000, 304))
+
+  expect scroll_into_view(areas, row(1000, 100), vertical: :start)
+    == Outcome { offsets: [Point { y: 1900 }, Point { y: 1144 }], visibility: :whole }
+  expect scroll_into_view(areas, row(1000, 100), vertical: :end)
+    == Outcome { offsets: [Point { y: 1400 }, Point { y: 440 }], visibility: :whole }
+}
+
+test "a right-to-left area goes by the direction of the carousel inside it" {
+  inner = Area {
+    frame: Rect { x: 500, width: 300, height: 20 },
+    content: Extent { width: 2000, height: 20 },
+  }
+
+  outer = Area {
+    frame: Rect { width: 200, height: 20 },
+    content: Extent { width: 1000, height: 20 },
+    is_reversed_x: true,
+  }
+
+  expect scroll_into_view([inner, outer], card(400, 900), :start) == Outcome {
+    offsets: [Point { x: 400 }, Point { x: 300 }],
+    visibility: :partial(card(400, 200)),
+  }
+
+  expect scroll_into_view([inner, outer], card(400, 900), :end) == Outcome {
+    offsets: [Point { x: 1000 }, Point { x: 200 }],
+    visibility: :partial(card(1100, 200)),
+  }
+}
+
+test "the innermost area picks the edge through an area in between" {
+  list = placed(Area { ..column(400, 2000, []), is_reversed_y: true }, 0, 100)
+  areas = [list, placed(column(300, 1000, [0, 150]), 0, 500), column(200, 1000, [])]
+  expect scroll_into_view(areas, row(600, 900), vertical: :start)
+    == outcome_y([500, 200, 600], row(1300, 200))
+  expect scroll_into_view(areas, row(600, 900), vertical: :end)
+    == outcome_y([1000, 100, 500], row(600, 200))
 }
