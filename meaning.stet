@@ -120,6 +120,22 @@ pub spec fn is_clear(areas: [Area], offsets: [Point], axis: Axis, i: Int, part: 
   line.uncovered.holds(drawn) and is_clear(areas, offsets, axis, i + 1, drawn.moved(line.position))
 }
 
+// Says that start or end asks for the target's right or bottom, going by the innermost area's
+// direction.
+pub spec fn asks_for_high_edge(areas: [Area], axis: Axis, alignment: Alignment) -> Bool {
+  is_reversed = areas.first() is some(innermost) and line_of(innermost, axis).is_reversed
+  alignment == if is_reversed { :start } else { :end }
+}
+
+// The unit just inside one edge of a stretch. A caret is its own edge.
+pub spec fn Stretch.edge(self, is_high: Bool) -> Stretch {
+  if is_high {
+    Stretch { low: max(@high - 1, @low), high: @high }
+  } else {
+    Stretch { low: @low, high: min(@low + 1, @high) }
+  }
+}
+
 // Says that `other` is another way for area i to show the whole target along an axis: the areas
 // inside it are left at `offsets`, and the rest are anywhere that their ranges and holds allow.
 pub spec fn also_shows_all(

@@ -7,8 +7,9 @@ import ./intoview {
   with_offsets, x_request, x_span, x_track, y_request, y_span, y_track,
 }
 import ./meaning {
-  Axis, Stretch, View, along, also_shows_all, are_allowed, differ_in_holds, differ_in_room,
-  differ_in_snaps, is_clear, is_in_view, line_of, opening_of, part_in, room_of, stretch_of, view_of,
+  Axis, Stretch, View, along, also_shows_all, are_allowed, asks_for_high_edge, differ_in_holds,
+  differ_in_room, differ_in_snaps, is_clear, is_in_view, line_of, opening_of, part_in, room_of,
+  stretch_of, view_of,
 }
 import ./span { Length, Span }
 import ./track { Request, Track, Window }
@@ -454,6 +455,27 @@ pub proof fn each_area_has_one_offset(
       each_area_snaps(areas, target, horizontal, vertical, room, axis, i, other)
     }
   }
+}
+
+// Start and end bring that edge of the target into view, if any offsets that are in range and keep
+// the holds would.
+pub proof fn asked_edge_is_in_view(
+  areas: [Area],
+  target: Rect,
+  horizontal: Alignment,
+  vertical: Alignment,
+  room: Insets,
+  axis: Axis,
+  other: [Point],
+) {
+  spec alignment = if axis == :x { horizontal } else { vertical }
+  spec offsets = scroll_into_view(areas, target, horizontal, vertical, room).offsets
+  spec edge = stretch_of(target, axis).edge(asks_for_high_edge(areas, axis, alignment))
+
+  require alignment is :start | :end
+  require are_allowed(areas, other, axis) and is_in_view(areas, other, axis, 0, edge)
+
+  claim is_in_view(areas, offsets, axis, 0, edge)
 }
 
 // With start or end, snap points make no difference to which piece of the target is seen. So none

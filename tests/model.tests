@@ -343,3 +343,23 @@ test "start and end show the same piece of a target without any snap points" (se
       == scroll_into_view(unsnapped, target, :start, :end, room).visibility
   }
 }
+
+fn check_edge(lines: [Line], offsets: [Int], goal: Goal) {
+  is_high = (goal.alignment == :start) == lines[0].is_reversed
+  size = min(goal.size, 1)
+  edge = Goal { ..goal, at: if is_high { goal.at + goal.size - size } else { goal.at }, size }
+  expect seen_units(lines, offsets, edge).size == most_units(lines, [], edge)
+}
+
+test "start and end show that edge of a target whenever any offsets would" (seed: u32) {
+  var rng = random.new(seed)
+  for _ in 0..layouts_per_seed {
+    depth = between(edit rng, 1, 3)
+    (xs, ys) = (random_lines(edit rng, depth), random_lines(edit rng, depth))
+    x = Goal { ..random_goal(edit rng), size: rng.below(12), alignment: :start }
+    y = Goal { ..random_goal(edit rng), size: rng.below(12), alignment: :end }
+    outcome = scroll_into_view(areas_of(xs, ys), rect_of(x, y), :start, :end, room_of(x, y))
+    check_edge(xs, outcome.offsets.map(offset => Int(offset.x)), x)
+    check_edge(ys, outcome.offsets.map(offset => Int(offset.y)), y)
+  }
+}
