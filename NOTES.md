@@ -17,7 +17,8 @@ None.
    in the opening, or on its very edge. Lack of room never rules out a snap point.
 7. Of the offsets that the range and snap points allow, an area that scrolls keeps those that fall short
    of the room by the least. Of those, start, center and end put the target as near to that place as
-   they can, and nearest moves the area as little as it can.
+   they can, and nearest moves the area as little as it can. Start and end go by the area's own
+   direction, or by the innermost area's if its part is longer than its opening.
 8. Nearest on one axis leaves that axis alone if the target is in view along it, whatever the other
    axis does.
 9. When I ask for the start or the end of a target that's too long to show, a snap point never leaves
@@ -31,6 +32,8 @@ None.
 13. No target, alignment, snap point or room moves an area along an axis that I hold. So rules 6 and 7
     only apply to an area along an axis that isn't held.
 14. Holding an area on one axis changes no offset on the other.
+15. When I ask for the start or the end of a target, going by the innermost area's direction, that edge
+    is in view along the axis if any offsets that are in range and keep my holds would put it there.
 
 ## Other rules
 - An offset that's out of range, as in a rubber-band overscroll, is first pulled to the nearer end,

@@ -61,7 +61,7 @@ demo/main.stet is a longer example, with three areas and a right-to-left carouse
 | Alignment | Where the target goes, in the uncovered part of each area |
 |-|-|
 | `:nearest` | The least movement that shows all of it, or fills the area with it if it's too large |
-| `:start`, `:end` | Against the edge that the area starts or ends at |
+| `:start`, `:end` | Against the edge that the area starts or ends at, if it fits |
 | `:center` | In the middle |
 
 Without room, the area then takes the closest snap point that shows as much of the target. If there's
@@ -71,6 +71,11 @@ out. An area that can't show any of the target scrolls as near as it can, snap p
 If the target is too long for an area, many offsets show as much of it. So that a snap point doesn't
 hide the place that you asked for, `:start` and `:end` then pay no heed to that area's snap points, and
 `:center` only heeds those that leave the middle showing there.
+
+Such an area can only show one end of the target. So there `:start` means the side at which the
+innermost area starts, even if that one is held or can't scroll, and `:end` means the other side. In a
+chat list that starts at the bottom, `:start` shows a long message's last line and `:end` its first,
+whichever way the page runs.
 
 An area also counts as covered any part of itself that the outer areas could never scroll into view.
 So a panel lifts the target above the keyboard of a page that can't scroll.
@@ -139,6 +144,9 @@ three are in intoview.stet, and the rest are in proved.stet.
 - No other offsets that are in range and keep the holds would show a wider or a taller part of the
   target. So no snap point hides a target that could be shown.
 - Room makes no difference to how wide and how tall a part of the target ends up visible.
+- With `:start` or `:end`, that edge of the target ends up in view along the axis, if any offsets that are
+  in range and keep the holds would put it there. The edge is the target's first or last unit, going by
+  the innermost area's direction, and a caret is its own edge.
 - With `:start` or `:end` on an axis where the target has some size, that axis's snap points make no
   difference to which piece of it ends up visible.
 - A piece of the target is reported as visible exactly when every area draws it clear of its covers.
@@ -164,6 +172,8 @@ these steps, which leave just one:
 4. It keeps those with the least shortfall.
 5. It takes the closest to what the alignment asks for without room, and the lower one of a tie.
    `:nearest` asks for the offset that the area has, and a center between two offsets is rounded down.
+   `:start` and `:end` go by the area's own direction, or by the innermost area's if its part is longer
+   than its opening.
 
 Three more rules hold, unless `:nearest` leaves the area where it is. In the last two, *another way*
 means any offsets in range that show the whole target along the axis, keep the holds, and leave the
@@ -181,9 +191,7 @@ inner areas where they landed.
 - Snapping, room and least movement are proved area by area, from the inside out. Other offsets may
   move less in total, or let more areas snap, and an outer area may cut off the room that an inner one
   left.
-- Alignment is proved area by area too, so a long target may not show the place that you asked for. With
-  `:center`, an outer area may cut off its middle. With `:start` or `:end`, two areas that run in
-  opposite directions go for opposite edges, and may hide both of its ends.
+- `:center` is only proved area by area too, so an outer area may cut off the middle of a long target.
 
 ## What's only tested
 That by default both alignments are `:nearest`, all room is 0 and nothing is held, that a chain of

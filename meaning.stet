@@ -120,11 +120,14 @@ pub spec fn is_clear(areas: [Area], offsets: [Point], axis: Axis, i: Int, part: 
   line.uncovered.holds(drawn) and is_clear(areas, offsets, axis, i + 1, drawn.moved(line.position))
 }
 
+spec fn is_innermost_reversed(areas: [Area], axis: Axis) -> Bool {
+  areas.first() is some(innermost) and line_of(innermost, axis).is_reversed
+}
+
 // Says that start or end asks for the target's right or bottom, going by the innermost area's
 // direction.
 pub spec fn asks_for_high_edge(areas: [Area], axis: Axis, alignment: Alignment) -> Bool {
-  is_reversed = areas.first() is some(innermost) and line_of(innermost, axis).is_reversed
-  alignment == if is_reversed { :start } else { :end }
+  alignment == if is_innermost_reversed(areas, axis) { :start } else { :end }
 }
 
 // The unit just inside one edge of a stretch. A caret is its own edge.
@@ -250,7 +253,13 @@ pub spec fn room_of(area: Area, room: Insets, axis: Axis) -> Gaps {
 }
 
 // What one area has to show on one axis, where, and with how much room.
-pub spec data View { line: Line, opening: Stretch, part: Stretch, room: Gaps }
+pub spec data View {
+  line: Line,
+  opening: Stretch,
+  part: Stretch,
+  room: Gaps,
+  is_innermost_reversed: Bool,
+}
 
 // It's none if area i has no opening, or the areas inside it show nothing. It doesn't depend on the
 // area's own offset.
@@ -267,6 +276,7 @@ pub spec fn view_of(
     opening: try opening_of(areas, axis, i),
     part: try part_in(areas, offsets, axis, stretch_of(target, axis), i),
     room: room_of(try areas.get(i), room, axis),
+    is_innermost_reversed: is_innermost_reversed(areas, axis),
   }
 }
 
@@ -276,11 +286,13 @@ pub spec fn View.shown(self, offset: Int) -> Int {
   @part.moved(@line.shift(offset)).overlap(@opening)
 }
 
+spec fn View.is_long(self) -> Bool { @part.high - @part.low > @opening.high - @opening.low }
+
 // Says that an offset is a snap point that the area pays heed to. That's any of them, unless the
 // part is longer than the opening.
 pub spec fn View.heeds(self, offset: Int, alignment: Alignment) -> Bool {
   if not @line.snaps_at(offset) { return false }
-  if @part.high - @part.low <= @opening.high - @opening.low { return true }
+  if not @is_long() { return true }
 
   drawn = @part.moved(@line.shift(offset))
   match alignment {
@@ -326,11 +338,15 @@ pub spec fn View.shortfall(self, offset: Int) -> Int {
 // How far an offset is from what an alignment asks for without room.
 pub spec fn View.miss(self, offset: Int, alignment: Alignment) -> Int {
   gaps = @gaps(offset)
-  (start_gap, end_gap) = if @line.is_reversed {
-    (gaps.high, gaps.low)
+
+  // For a long part, start and end go by the innermost area's direction. Center never does.
+  is_reversed = if @is_long() and alignment is :start | :end {
+    @is_innermost_reversed
   } else {
-    (gaps.low, gaps.high)
+    @line.is_reversed
   }
+
+  (start_gap, end_gap) = if is_reversed { (gaps.high, gaps.low) } else { (gaps.low, gaps.high) }
 
   match alignment {
     :nearest => (offset - @line.current()).abs()

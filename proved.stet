@@ -7,9 +7,9 @@ import ./intoview {
   with_offsets, x_request, x_span, x_track, y_request, y_span, y_track,
 }
 import ./meaning {
-  Axis, Stretch, View, along, also_shows_all, are_allowed, asks_for_high_edge, differ_in_holds,
-  differ_in_room, differ_in_snaps, is_clear, is_in_view, line_of, opening_of, part_in, room_of,
-  stretch_of, view_of,
+  Axis, Gaps, Stretch, View, along, also_shows_all, are_allowed, asks_for_high_edge,
+  differ_in_holds, differ_in_room, differ_in_snaps, is_clear, is_in_view, line_of, opening_of,
+  part_in, stretch_of, view_of,
 }
 import ./span { Length, Span }
 import ./track { Request, Track, Window }
@@ -124,14 +124,14 @@ pub proof fn asking_twice_changes_nothing(
       areas.map(x_track),
       scrolled.map(x_track),
       x_span(target),
-      x_request(horizontal, room),
+      x_request(areas, horizontal, room),
       i,
     )
     chain.settles(
       areas.map(y_track),
       scrolled.map(y_track),
       y_span(target),
-      y_request(vertical, room),
+      y_request(areas, vertical, room),
       i,
     )
   }
@@ -146,8 +146,8 @@ pub proof fn visible_target_moves_nothing(areas: [Area], target: Rect, room: Ins
     scroll_into_view(areas, target, :nearest, :nearest, room).offsets[i] == areas[i].offset
   }
 
-  chain.stays(areas.map(x_track), x_span(target), x_request(:nearest, room), 0)
-  chain.stays(areas.map(y_track), y_span(target), y_request(:nearest, room), 0)
+  chain.stays(areas.map(x_track), x_span(target), x_request(areas, :nearest, room), 0)
+  chain.stays(areas.map(y_track), y_span(target), y_request(areas, :nearest, room), 0)
 }
 
 // Nearest mode on one axis leaves that axis alone if the target is in view along it, whatever the
@@ -170,8 +170,13 @@ pub proof fn nearest_leaves_its_axis_alone(
   claim every i in 0..areas.size { along(after[i], axis) == along(before[i], axis) }
 
   units = clear_units(areas, before, axis, 0, stretch_of(target, axis))
-  clear_is_seen(areas, before, axis, 0, units)
-  chain.stays(tracks_of(areas, axis), span_of(target, axis), request_of(:nearest, room, axis), 0)
+  clear_is_seen(areas, before, axis, tracks_of(areas, axis), 0, units)
+  chain.stays(
+    tracks_of(areas, axis),
+    span_of(target, axis),
+    request_of(areas, :nearest, room, axis),
+    0,
+  )
 }
 
 // No offsets that are in range and keep the holds show more of the target, in width or in height.
@@ -204,14 +209,14 @@ pub proof fn no_offsets_show_more(
     scrolled.map(x_track),
     moved.map(x_track),
     x_span(target),
-    x_request(horizontal, room),
+    x_request(areas, horizontal, room),
   )
   chain.shows_the_most(
     areas.map(y_track),
     scrolled.map(y_track),
     moved.map(y_track),
     y_span(target),
-    y_request(vertical, room),
+    y_request(areas, vertical, room),
   )
 }
 
@@ -268,10 +273,10 @@ pub proof fn each_area_snaps(
   }
 
   lands_as_its_track(areas, target, horizontal, vertical, room, axis, i)
-  request = request_of(alignment, room, axis)
+  request = request_of(areas, alignment, room, axis)
   if window_at(tracks_of(areas, axis), i) is some(window)
       and carried_to(tracks_of(areas, axis), span_of(target, axis), request, i) is some(part) {
-    track_snaps(areas[i], axis, window, part, alignment, room, snap)
+    track_snaps(areas[i], axis, window, part, request, snap)
   }
 }
 
@@ -330,10 +335,10 @@ pub proof fn each_area_leaves_the_most_room(
   }
 
   lands_as_its_track(areas, target, horizontal, vertical, room, axis, i)
-  request = request_of(alignment, room, axis)
+  request = request_of(areas, alignment, room, axis)
   if window_at(tracks_of(areas, axis), i) is some(window)
       and carried_to(tracks_of(areas, axis), span_of(target, axis), request, i) is some(part) {
-    track_is_aligned(areas[i], axis, window, part, alignment, room, rival)
+    track_is_aligned(areas[i], axis, window, part, request, rival)
   }
 }
 
@@ -380,10 +385,10 @@ pub proof fn each_area_is_aligned(
   }
 
   lands_as_its_track(areas, target, horizontal, vertical, room, axis, i)
-  request = request_of(alignment, room, axis)
+  request = request_of(areas, alignment, room, axis)
   if window_at(tracks_of(areas, axis), i) is some(window)
       and carried_to(tracks_of(areas, axis), span_of(target, axis), request, i) is some(part) {
-    track_is_aligned(areas[i], axis, window, part, alignment, room, rival)
+    track_is_aligned(areas[i], axis, window, part, request, rival)
   }
 }
 
@@ -476,6 +481,20 @@ pub proof fn asked_edge_is_in_view(
   require are_allowed(areas, other, axis) and is_in_view(areas, other, axis, 0, edge)
 
   claim is_in_view(areas, offsets, axis, 0, edge)
+
+  tracks = tracks_of(areas, axis)
+  scrolled = tracks_of(with_offsets(areas, offsets), axis)
+  moved = tracks_of(with_offsets(areas, other), axis)
+  request = request_of(areas, alignment, room, axis)
+  clear_is_seen(areas, other, axis, moved, 0, clear_units(areas, other, axis, 0, edge))
+  clear_is_seen(areas, offsets, axis, scrolled, 0, edge.units(:before))
+  clear_is_seen(areas, offsets, axis, scrolled, 0, edge.units(:after))
+  if edge.low == edge.high {
+    chain.shows_the_most(tracks, scrolled, moved, span_of(target, axis), request)
+  } else {
+    chain.seen_is_reachable(tracks, moved, 0)
+    chain.keeps_edge(tracks, scrolled, span_of(target, axis), request, 0)
+  }
 }
 
 // With start or end, snap points make no difference to which piece of the target is seen. So none
@@ -509,7 +528,7 @@ pub proof fn snaps_hide_no_edge(
     tracks_of(other, axis),
     tracks_of(moved, axis),
     span_of(target, axis),
-    request_of(if axis == :x { horizontal } else { vertical }, room, axis),
+    request_of(areas, if axis == :x { horizontal } else { vertical }, room, axis),
     0,
   )
 }

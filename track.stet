@@ -11,7 +11,7 @@ pub type Alignment = nearest | start | center | end
 pub data Room { low: Length, high: Length }
 
 // How a caller wants the target placed along one axis.
-pub data Request { alignment: Alignment, room: Room }
+pub data Request { alignment: Alignment, room: Room, is_innermost_reversed: Bool }
 
 pub data Track {
   position: Coordinate,  // Where the viewport is, in the content of the next track out.
@@ -118,11 +118,14 @@ pub fn Aim.prefers(self, offset: Length, rival: Length) -> Bool {
 pub fn Track.aim_for(self, window: Window, target: Span, request: Request) -> Aim {
   (at_start, at_end) = @aligned_offsets(window, target)
   (start_room, end_room) = @share_room(request.room, max(window.size() - target.size(), 0))
+
+  // Only one edge of a longer target can show, so every track has to go for the same one.
+  is_swapped = target.size() > window.size() and @is_reversed != request.is_innermost_reversed
   preferred = match request.alignment {
     :nearest => @offset
-    :start => at_start
+    :start => if is_swapped { at_end } else { at_start }
     :center => (at_start + at_end).floor_div(2)
-    :end => at_end
+    :end => if is_swapped { at_start } else { at_end }
   }
 
   // A higher offset draws the target closer to the start.

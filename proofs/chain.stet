@@ -71,7 +71,7 @@ pub spec fn shows(window: Span?, part: Span?, size: Int) -> Bool {
 }
 
 // Whatever some offsets in range can show is within reach.
-proof fn seen_is_reachable(tracks: [Track], other: [Track], i: Int) {
+pub proof fn seen_is_reachable(tracks: [Track], other: [Track], i: Int) {
   require is_same_layout(tracks, other) and are_in_range(other) and 0 <= i <= tracks.size
   require seen_from(other, i) is not none
   decreases tracks.size - i
@@ -146,6 +146,40 @@ pub proof fn shows_the_most(
   if visible_part(other, target) is some(rival) {
     seen_is_reachable(tracks, other, 0)
     keeps_size(tracks, scrolled, other, target, request, rival.size(), 0)
+  }
+}
+
+// Says that a window shows the unit of a part that start or end asks for.
+pub spec fn shows_edge(window: Span?, part: Span?, request: Request) -> Bool {
+  is_high = (request.alignment == :start) == request.is_innermost_reversed
+  window is some(a)
+    and part is some(b)
+    and b.size() > 0
+    and if is_high { a.low < b.high <= a.high } else { a.low <= b.low < a.high }
+}
+
+// If the edge that was asked for is within reach of track i, then no track from there outward cuts
+// it off.
+pub proof fn keeps_edge(
+  tracks: [Track],
+  scrolled: [Track],
+  target: Span,
+  request: Request,
+  i: Int,
+) {
+  spec carried = carried_to(tracks, target, request, i)
+
+  require is_scrolled(tracks, scrolled, target, request) and 0 <= i <= tracks.size
+  require request.alignment is :start | :end
+  require shows_edge(reach_from(tracks, i), carried, request)
+  decreases tracks.size - i
+
+  claim shows_edge(seen_from(scrolled, i), carried, request)
+
+  if i < tracks.size {
+    prove window_at(tracks, i) is some(window)
+      and shows_edge(tracks[i].content_in(window, scrolled[i].offset), carried, request)
+    keeps_edge(tracks, scrolled, target, request, i + 1)
   }
 }
 

@@ -16,8 +16,8 @@ spec fn span_of(rect: Rect, axis: Axis) -> Span {
   if axis == :x { x_span(rect) } else { y_span(rect) }
 }
 
-spec fn request_of(alignment: Alignment, room: Insets, axis: Axis) -> Request {
-  if axis == :x { x_request(alignment, room) } else { y_request(alignment, room) }
+spec fn request_of(areas: [Area], alignment: Alignment, room: Insets, axis: Axis) -> Request {
+  if axis == :x { x_request(areas, alignment, room) } else { y_request(areas, alignment, room) }
 }
 
 // The units that show, of a stretch that's in view.
@@ -26,18 +26,35 @@ spec fn clear_units(areas: [Area], offsets: [Point], axis: Axis, i: Int, part: S
   if is_clear(areas, offsets, axis, i, before) { before } else { part.units(:after) }
 }
 
-proof fn clear_is_seen(areas: [Area], offsets: [Point], axis: Axis, i: Int, part: Stretch) {
-  require offsets == areas.map(area => area.offset) and 0 <= i <= areas.size
+// Says that some tracks are one axis of the areas, at the given offsets.
+spec fn are_placed(areas: [Area], offsets: [Point], axis: Axis, tracks: [Track]) -> Bool {
+  offsets.size == areas.size and tracks.size == areas.size and every i in 0..areas.size {
+    tracks[i] == Track { ..track_of(areas[i], axis), offset: tracks[i].offset }
+      and tracks[i].offset == along(offsets[i], axis)
+  }
+}
+
+proof fn clear_is_seen(
+  areas: [Area],
+  offsets: [Point],
+  axis: Axis,
+  tracks: [Track],
+  i: Int,
+  part: Stretch,
+) {
+  require are_placed(areas, offsets, axis, tracks) and 0 <= i <= areas.size
   require part.low < part.high and holds(span.everywhere, part.low, part.high - part.low)
-  require is_clear(areas, offsets, axis, i, part)
   decreases areas.size - i
 
-  claim holds(seen_from(tracks_of(areas, axis), i), part.low, part.high - part.low)
+  claim is_clear(areas, offsets, axis, i, part)
+    == holds(seen_from(tracks, i), part.low, part.high - part.low)
 
   if i < areas.size {
     line = line_of(areas[i], axis)
     drawn = part.moved(line.shift(along(offsets[i], axis)))
-    clear_is_seen(areas, offsets, axis, i + 1, drawn.moved(line.position))
+    if line.uncovered.holds(drawn) {
+      clear_is_seen(areas, offsets, axis, tracks, i + 1, drawn.moved(line.position))
+    }
   }
 }
 
@@ -93,12 +110,14 @@ proof fn part_is_carried(
 }
 
 // The view that a track is given.
-spec fn view_from(area: Area, axis: Axis, window: Window, part: Span, room: Insets) -> View {
+spec fn view_from(area: Area, axis: Axis, window: Window, part: Span, request: Request) -> View {
+  own = track_of(area, axis).room
   View {
     line: line_of(area, axis),
     opening: Stretch { low: window.low, high: window.high },
     part: Stretch { low: part.low, high: part.high },
-    room: room_of(area, room, axis),
+    room: Gaps { low: max(own.low, request.room.low), high: max(own.high, request.room.high) },
+    is_innermost_reversed: request.is_innermost_reversed,
   }
 }
 
@@ -115,12 +134,13 @@ proof fn lands_as_its_track(
   require 0 <= i < areas.size
 
   spec offsets = scroll_into_view(areas, target, horizontal, vertical, room).offsets
-  spec request = request_of(if axis == :x { horizontal } else { vertical }, room, axis)
+  spec request = request_of(areas, if axis == :x { horizontal } else { vertical }, room, axis)
   spec tracks = tracks_of(areas, axis)
 
   claim if window_at(tracks, i) is some(window)
       and carried_to(tracks, span_of(target, axis), request, i) is some(part) {
-    view_of(areas, offsets, axis, target, room, i) == view_from(areas[i], axis, window, part, room)
+    view_of(areas, offsets, axis, target, room, i)
+        == view_from(areas[i], axis, window, part, request)
       and along(offsets[i], axis) == track_of(areas[i], axis).offset_for(window, part, request)
   } else {
     view_of(areas, offsets, axis, target, room, i) is none
@@ -143,12 +163,12 @@ proof fn track_snaps(
   axis: Axis,
   window: Window,
   part: Span,
-  alignment: Alignment,
-  room: Insets,
+  request: Request,
   snap: Int,
 ) {
-  spec view = view_from(area, axis, window, part, room)
-  spec landed = track_of(area, axis).offset_for(window, part, request_of(alignment, room, axis))
+  spec alignment = request.alignment
+  spec view = view_from(area, axis, window, part, request)
+  spec landed = track_of(area, axis).offset_for(window, part, request)
 
   require view.line.snaps_at(snap) and view.line.allows(snap)
 
@@ -165,12 +185,12 @@ proof fn aim_measures_alike(
   axis: Axis,
   window: Window,
   part: Span,
-  alignment: Alignment,
-  room: Insets,
+  request: Request,
   offset: Length,
 ) {
-  spec view = view_from(area, axis, window, part, room)
-  spec aim = track_of(area, axis).aim_for(window, part, request_of(alignment, room, axis))
+  spec alignment = request.alignment
+  spec view = view_from(area, axis, window, part, request)
+  spec aim = track_of(area, axis).aim_for(window, part, request)
 
   require not view.line.is_held and view.line.allows(offset)
 
@@ -186,12 +206,11 @@ proof fn track_meets_its_aim(
   axis: Axis,
   window: Window,
   part: Span,
-  alignment: Alignment,
-  room: Insets,
+  request: Request,
   rival: Length,
 ) {
-  spec view = view_from(area, axis, window, part, room)
-  spec request = request_of(alignment, room, axis)
+  spec alignment = request.alignment
+  spec view = view_from(area, axis, window, part, request)
   spec aim = track_of(area, axis).aim_for(window, part, request)
   spec landed = track_of(area, axis).offset_for(window, part, request)
 
@@ -212,12 +231,12 @@ proof fn track_is_aligned(
   axis: Axis,
   window: Window,
   part: Span,
-  alignment: Alignment,
-  room: Insets,
+  request: Request,
   rival: Int,
 ) {
-  spec view = view_from(area, axis, window, part, room)
-  spec landed = track_of(area, axis).offset_for(window, part, request_of(alignment, room, axis))
+  spec alignment = request.alignment
+  spec view = view_from(area, axis, window, part, request)
+  spec landed = track_of(area, axis).offset_for(window, part, request)
 
   require view.line.allows(rival)
 
@@ -240,9 +259,9 @@ proof fn track_is_aligned(
   }
 
   if not view.line.is_held {
-    track_meets_its_aim(area, axis, window, part, alignment, room, rival)
-    aim_measures_alike(area, axis, window, part, alignment, room, landed)
-    aim_measures_alike(area, axis, window, part, alignment, room, rival)
+    track_meets_its_aim(area, axis, window, part, request, rival)
+    aim_measures_alike(area, axis, window, part, request, landed)
+    aim_measures_alike(area, axis, window, part, request, rival)
     snaps_alike(area, axis, landed)
   }
 }

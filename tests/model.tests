@@ -291,12 +291,23 @@ fn reachable_part(lines: [Line], goal: Goal) -> Line? {
   Line { ..line, lost_low: low - line.low_edge(), lost_high: line.high_edge() - high }
 }
 
+// Start and end go by the innermost area's direction, if the goal is longer than the opening.
+fn goal_for(line: Line, innermost: Line, goal: Goal) -> Goal {
+  fits = goal.size <= line.high_edge() - line.low_edge()
+  if fits or line.is_reversed == innermost.is_reversed { return goal }
+  match goal.alignment {
+    :start => Goal { ..goal, alignment: :end }
+    :end => Goal { ..goal, alignment: :start }
+    :nearest | :center => goal
+  }
+}
+
 // Searches each area in turn, for the units of the target that the one inside it shows.
 fn expected_offsets(lines: [Line], target: Goal) -> List<Int> {
   var offsets = lines.map(line => line.current()), goal = target
   for i in 0..lines.size {
     line = reachable_part(lines[i..], goal) else break
-    offsets[i] = expected_offset(line, goal) else closer_end(line, goal)
+    offsets[i] = expected_offset(line, goal_for(line, lines[0], goal)) else closer_end(line, goal)
     if goal.size == 0 {
       // If this area only shows one side of a caret, then the outer ones have to show that side.
       sides = seen_units([line], [offsets[i]], Goal { ..goal, at: goal.at - 1, size: 2 })

@@ -27,7 +27,7 @@ test "an outer area takes its closest snap point that shows the target" {
   expect scrolled_y([panel, outer], hit, each(Alignment.end, :nearest)) == [170, 555]
 }
 
-test "start and end follow each area's own direction" {
+test "start and end follow each area's own direction, for a target that fits" {
   chat = Area { ..page(), covered: Insets { top: 10, bottom: 30 }, is_reversed_y: true }
   expect scrolled_y([panel, chat], hit, :start) == [200, 350]
   expect scrolled_y([panel, chat], hit, :end) == [170, 280]
