@@ -196,3 +196,43 @@ test "the innermost area picks the edge through an area in between" {
   expect scroll_into_view(areas, row(600, 900), vertical: :end)
     == outcome_y([1000, 100, 500], row(600, 200))
 }
+
+fn panel_in_page(offset: Int, page_offset: Int, snaps: List<Coordinate> = []) -> List<Area> {
+  [
+    placed(Area { ..column(600, 9000, snaps), offset: Point { y: offset } }, 0, 700),
+    phone(page_offset),
+  ]
+}
+
+test "nearest keeps the reader's place in an article that fills the screen" {
+  (areas, article) = (panel_in_page(999, 645, [0, 3000]), row(1000, 4000))
+  expect scroll_into_view(areas, article) == outcome_y([999, 645], row(1000, 304))
+  expect scrolled_y(areas, article, :start) == [1000, 644]
+}
+
+test "nearest leaves a panel alone if it shows enough to fill the page, whatever the room" {
+  room = each(Insets {}, Insets { top: 16, right: 16, bottom: 16, left: 16 })
+  expect scroll_into_view(panel_in_page(800, each(844, 700)), row(1000, 4000), room: room)
+    == outcome_y([800, 844], row(1000, 304))
+}
+
+test "nearest moves a panel that's one unit short of filling the page" {
+  article = row(1000, 4000)
+  expect scroll_into_view(panel_in_page(704, 940), article) == outcome_y([704, 940], row(1000, 304))
+  expect scrolled_y(panel_in_page(703, 941), article) == [1000, 940]
+}
+
+test "an overscrolled panel is pulled in, and stays there if it then shows enough" {
+  expect scroll_into_view(panel_in_page(-30, 0), row(100, 4000))
+    == outcome_y([0, 744], row(100, 304))
+
+  // This one only shows enough once it's been pulled in.
+  expect scrolled_y(panel_in_page(-30, 0), row(296, 4000)) == [0, 940]
+}
+
+test "enough is the shortest opening of all the areas outside, and not just the next one's" {
+  list = placed(Area { ..column(400, 2000, []), offset: Point { y: 350 } }, 0, 100)
+  panel = placed(Area { ..column(300, 1000, []), offset: Point { y: 200 } }, 0, 500)
+  expect scroll_into_view([list, panel, column(100, 1000, [])], row(600, 900))
+    == outcome_y([350, 200, 650], row(600, 100))
+}
