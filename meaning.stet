@@ -120,6 +120,24 @@ pub spec fn is_clear(areas: [Area], offsets: [Point], axis: Axis, i: Int, part: 
   line.uncovered.holds(drawn) and is_clear(areas, offsets, axis, i + 1, drawn.moved(line.position))
 }
 
+// How much of a stretch of area i's content some offsets draw clear of those covers.
+pub spec fn length_in_view(
+  areas: [Area],
+  offsets: [Point],
+  axis: Axis,
+  i: Int,
+  part: Stretch,
+) -> Int {
+  decreases areas.size - i
+
+  area = areas.get(i) else return part.high - part.low
+  offset = offsets.get(i) else return 0
+  line = line_of(area, axis)
+  drawn = part.moved(line.shift(along(offset, axis))).cut_to(line.uncovered) else return 0
+
+  length_in_view(areas, offsets, axis, i + 1, drawn.moved(line.position))
+}
+
 spec fn is_innermost_reversed(areas: [Area], axis: Axis) -> Bool {
   areas.first() is some(innermost) and line_of(innermost, axis).is_reversed
 }

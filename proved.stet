@@ -8,8 +8,8 @@ import ./intoview {
 }
 import ./meaning {
   Axis, Gaps, Stretch, View, along, also_shows_all, are_allowed, asks_for_high_edge,
-  differ_in_holds, differ_in_room, differ_in_snaps, is_clear, is_in_view, line_of, opening_of,
-  part_in, stretch_of, view_of,
+  differ_in_holds, differ_in_room, differ_in_snaps, is_clear, is_in_view, length_in_view, line_of,
+  opening_of, part_in, stretch_of, view_of,
 }
 import ./span { Length, Span }
 import ./track { Request, Track, Window }
@@ -177,6 +177,29 @@ pub proof fn nearest_leaves_its_axis_alone(
     request_of(areas, :nearest, room, axis),
     0,
   )
+}
+
+// If some of the target is in view along an axis, nearest mode moves nothing on it, or else shows
+// more. So it never loses the reader's place when no offsets would show more.
+pub proof fn nearest_only_moves_to_show_more(
+  areas: [Area],
+  target: Rect,
+  horizontal: Alignment,
+  vertical: Alignment,
+  room: Insets,
+  axis: Axis,
+  before: [Point],
+) {
+  spec after = scroll_into_view(areas, target, horizontal, vertical, room).offsets
+  spec seen = length_in_view(areas, before, axis, 0, stretch_of(target, axis))
+
+  require (if axis == :x { horizontal } else { vertical }) == :nearest
+  require before.size == areas.size
+    and every i in 0..areas.size { along(before[i], axis) == line_of(areas[i], axis).current() }
+  require seen > 0
+
+  claim length_in_view(areas, after, axis, 0, stretch_of(target, axis)) > seen
+    or every i in 0..areas.size { along(after[i], axis) == along(before[i], axis) }
 }
 
 // No offsets that are in range and keep the holds show more of the target, in width or in height.

@@ -374,3 +374,22 @@ test "start and end show that edge of a target whenever any offsets would" (seed
     check_edge(ys, outcome.offsets.map(offset => Int(offset.y)), y)
   }
 }
+
+fn check_place_is_kept(lines: [Line], offsets: [Int], goal: Goal) {
+  before = lines.map(line => line.current())
+  seen = seen_units(lines, before, goal).size
+  if seen > 0 and seen == most_units(lines, [], goal) { expect offsets == before }
+}
+
+test "nearest moves nothing if some of a target shows, and no offsets would show more" (seed: u32) {
+  var rng = random.new(seed)
+  for _ in 0..layouts_per_seed {
+    depth = between(edit rng, 1, 3)
+    (xs, ys) = (random_lines(edit rng, depth), random_lines(edit rng, depth))
+    x = Goal { ..random_goal(edit rng), size: rng.below(12), alignment: :nearest }
+    y = Goal { ..random_goal(edit rng), size: rng.below(12), alignment: :nearest }
+    outcome = scroll_into_view(areas_of(xs, ys), rect_of(x, y), room: room_of(x, y))
+    check_place_is_kept(xs, outcome.offsets.map(offset => Int(offset.x)), x)
+    check_place_is_kept(ys, outcome.offsets.map(offset => Int(offset.y)), y)
+  }
+}
