@@ -34,6 +34,8 @@ None.
 14. Holding an area on one axis changes no offset on the other.
 15. When I ask for the start or the end of a target, going by the innermost area's direction, that edge
     is in view along the axis if any offsets that are in range and keep my holds would put it there.
+16. With nearest, if I see some of the target along an axis, and no offsets that keep my holds would
+    show more along it, nothing moves on that axis, unless it's out of range.
 
 ## Other rules
 - An offset that's out of range, as in a rubber-band overscroll, is first pulled to the nearer end,
@@ -43,7 +45,7 @@ None.
   of a panel under the keyboard of a page that can't scroll, or that's held.
 - What a snap point shows is measured in its own area, and not on the screen. A panel that could show
   all 80 of a target passes over a snap point that shows 60, even if the area around it can only
-  show 50. Nearest likewise moves that panel to show all 80.
+  show 50. Nearest leaves that panel alone if it already shows 50, and otherwise moves it to show all 80.
 - Center goes by each area's own part. A panel that's 100 tall may snap with the middle of a long target
   on its very edge. An area around it that's 50 tall then centers what the panel shows, and cuts that
   middle off.

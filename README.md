@@ -77,6 +77,10 @@ innermost area starts, even if that one is held or can't scroll, and `:end` mean
 chat list that starts at the bottom, `:start` shows a long message's last line and `:end` its first,
 whichever way the page runs.
 
+So that a reader keeps their place, `:nearest` leaves an area where it is if it already shows enough of
+the target to fill the smallest of the areas around it. One that shows less goes for the most that it
+can show itself, on a snap point if it can, so it may still move farther than the screen needed.
+
 An area also counts as covered any part of itself that the outer areas could never scroll into view.
 So a panel lifts the target above the keyboard of a page that can't scroll.
 
@@ -103,8 +107,8 @@ side where the area starts. A side never gets more than it asked for, and what i
 other.
 
 On each axis, an area then decides in this order:
-1. With `:nearest`, if it already shows as much of its part as it can, it stays, however little room
-   there is.
+1. With `:nearest`, it stays if it already shows as much of its part as it can, or at least the length
+   of the shortest opening outside it, however little room there is.
 2. Otherwise it shows as much as it can, on a snap point that it heeds if one shows as much. Lack of
    room never rules out a snap point.
 3. Of the offsets left, it keeps those that fall short of the room by the least, after any sharing, with
@@ -140,6 +144,9 @@ three are in intoview.stet, and the rest are in proved.stet.
 - Holding areas on one axis changes no offset on the other.
 - With `:nearest` on both axes, a target that's already fully visible moves nothing. With `:nearest` on
   one, a target that's in view along that axis moves nothing along it, whatever the other axis does.
+- With `:nearest` on an axis where some length of the target is in view, either nothing moves along it,
+  or more of the target ends up in view along it. So nothing moves if no offsets that are in range and
+  keep the holds would show more.
 - Once the new offsets are applied, the same request gives them again, in any alignment.
 - No other offsets that are in range and keep the holds would show a wider or a taller part of the
   target. So no snap point hides a target that could be shown.
@@ -163,8 +170,9 @@ defines without any of the package's code.
 | *heeds* | An area heeds all of its snap points, unless its part is longer than its opening. Then `:nearest` still heeds all, `:start` and `:end` heed none, and `:center` heeds those that leave the exact middle of the part in the opening, or on its very edge. |
 | *shortfall* | How much of the room an offset fails to leave, after any sharing, with both sides added. With no room, it's 0. |
 
-An area with no part or no opening stays where it is. Any other narrows down the offsets in its range by
-these steps, which leave just one:
+An area with no part or no opening stays where it is. With `:nearest`, so does one whose opening already
+shows at least as much of its part as the length of the shortest opening among the areas outside it,
+held or not. Any other narrows down the offsets in its range by these steps, which leave just one:
 1. It keeps those that show the most of its part in its opening. If none shows any, it goes as near as
    it can.
 2. With `:nearest`, it stays where it is if that's one of them, and the later steps don't apply.
@@ -191,6 +199,9 @@ inner areas where they landed.
 - Snapping, room and least movement are proved area by area, from the inside out. Other offsets may
   move less in total, or let more areas snap, and an outer area may cut off the room that an inner one
   left.
+- When `:nearest` does show more, it may move much farther than that took. Inside a page whose opening
+  is 304, a panel that shows 303 of an article scrolls until the article fills the panel, or on to a
+  distant snap point, though one unit would have done.
 - `:center` is only proved area by area too, so an outer area may cut off the middle of a long target.
 
 ## What's only tested

@@ -2,7 +2,7 @@
 part proofs/chain
 
 import ./span { Length, Span, everywhere }
-import ./track { Request, Track, Window }
+import ./track { Request, Track, Window, WindowSize }
 
 // Returns the part of the target that shows through every track, at the offsets that they have.
 pub fn visible_part(tracks: [Track], target: Span) -> Span? {
@@ -25,7 +25,7 @@ pub fn scroll(tracks: [Track], target: Span, request: Request) -> List<Length> {
   claim every i in 0..tracks.size { result[i] <= tracks[i].max_offset() }
   claim every i in 0..tracks.size { result[i] == offset_at(tracks, target, request, i) }
 
-  windows = usable_windows(tracks)
+  outlooks = outlooks_of(tracks)
   var offsets = List<Length>(), carried: Span? = target
   for i, track in tracks {
     invariant offsets.size == i
@@ -33,7 +33,7 @@ pub fn scroll(tracks: [Track], target: Span, request: Request) -> List<Length> {
     invariant every j in 0..i { offsets[j] == offset_at(tracks, target, request, j) }
     invariant carried == carried_to(tracks, target, request, i)
 
-    step = step_outward(track, windows[i], carried, request)
+    step = step_outward(track, outlooks[i], carried, request)
     offsets.push(step.offset)
     carried = step.carried
   }
@@ -41,29 +41,43 @@ pub fn scroll(tracks: [Track], target: Span, request: Request) -> List<Length> {
   offsets
 }
 
-// Returns the part of each track's viewport that the tracks outside it could scroll into view.
-// Aiming for the whole viewport could leave the target where they can't follow.
-fn usable_windows(tracks: [Track]) -> List<Window?> {
-  claim result.size == tracks.size
-  claim every i in 0..tracks.size { result[i] == window_at(tracks, i) }
+// What the tracks outside one could show of it.
+data Outlook {
+  // The part of its viewport that they could scroll into view. Aiming for the whole viewport could
+  // leave the target where they can't follow.
+  window: Window? = none,
+  // The size of the shortest of their own windows.
+  bottleneck: WindowSize? = none,
+}
 
-  var windows = List<Window?>.filled(tracks.size, none), reach: Span? = everywhere
+fn outlooks_of(tracks: [Track]) -> List<Outlook> {
+  claim result.size == tracks.size
+  claim every i in 0..tracks.size { result[i] == outlook_at(tracks, i) }
+
+  var outlooks = List.filled(tracks.size, Outlook {})
+  var reach: Span? = everywhere, bottleneck: WindowSize? = none
   for i, track in reverse tracks {
-    invariant windows.size == tracks.size and reach == reach_from(tracks, i)
+    invariant outlooks.size == tracks.size and reach == reach_from(tracks, i)
+    invariant bottleneck == bottleneck_from(tracks, i)
 
     window = if reach is some(outer) { track.window(outer) } else { none }
-    windows[i] = window
+    outlooks[i] = Outlook { window, bottleneck }
     reach = window.map(opening => track.reach(opening))
+    bottleneck = window.map(opening => narrowed(bottleneck, opening))
   }
 
-  windows
+  outlooks
+}
+
+fn narrowed(bottleneck: WindowSize?, window: Window) -> WindowSize {
+  if bottleneck is some(size) { min(size, window.size()) } else { window.size() }
 }
 
 data Step { offset: Length, carried: Span? }
 
-fn step_outward(track: Track, window: Window?, carried: Span?, request: Request) -> Step {
-  if window is some(opening) and carried is some(part) {
-    offset = track.offset_for(opening, part, request)
+fn step_outward(track: Track, outlook: Outlook, carried: Span?, request: Request) -> Step {
+  if outlook.window is some(opening) and carried is some(part) {
+    offset = track.offset_for(opening, outlook.bottleneck, part, request)
     Step { offset, carried: track.carry(opening, offset, part) }
   } else {
     // There's nothing to show, or nowhere to show it.
@@ -93,13 +107,25 @@ pub spec fn window_at(tracks: [Track], i: Int) -> Window? {
   (try tracks.get(i)).window(try reach_from(tracks, i + 1))
 }
 
+// The size of the shortest window from track i outward.
+pub spec fn bottleneck_from(tracks: [Track], i: Int) -> WindowSize? {
+  decreases tracks.size - i
+
+  window = try window_at(tracks, i)
+  narrowed(bottleneck_from(tracks, i + 1), window)
+}
+
+spec fn outlook_at(tracks: [Track], i: Int) -> Outlook {
+  Outlook { window: window_at(tracks, i), bottleneck: bottleneck_from(tracks, i + 1) }
+}
+
 // The part of the target that arrives at track i.
 pub spec fn carried_to(tracks: [Track], target: Span, request: Request, i: Int) -> Span? {
   decreases i
 
   inner = tracks.get(i - 1) else return target
   carried = carried_to(tracks, target, request, i - 1)
-  step_outward(inner, window_at(tracks, i - 1), carried, request).carried
+  step_outward(inner, outlook_at(tracks, i - 1), carried, request).carried
 }
 
 pub spec fn offset_at(tracks: [Track], target: Span, request: Request, i: Int) -> Int {
@@ -107,5 +133,5 @@ pub spec fn offset_at(tracks: [Track], target: Span, request: Request, i: Int) -
 
   track = tracks.get(i) else return 0
   carried = carried_to(tracks, target, request, i)
-  step_outward(track, window_at(tracks, i), carried, request).offset
+  step_outward(track, outlook_at(tracks, i), carried, request).offset
 }

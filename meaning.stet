@@ -206,7 +206,7 @@ pub spec fn Stretch.overlap(self, other: Stretch) -> Int {
 }
 
 // What two stretches have in common, if that's at least a unit.
-spec fn Stretch.cut_to(self, other: Stretch) -> Stretch? {
+pub spec fn Stretch.cut_to(self, other: Stretch) -> Stretch? {
   if @overlap(other) < 1 { return none }
   Stretch { low: max(@low, other.low), high: min(@high, other.high) }
 }
@@ -238,6 +238,15 @@ pub spec fn opening_of(areas: [Area], axis: Axis, i: Int) -> Stretch? {
   }
 
   line.uncovered.cut_to(reach.moved(-line.position))
+}
+
+// The length of the shortest opening among area i and those outside it.
+pub spec fn shortest_opening(areas: [Area], axis: Axis, i: Int) -> Int? {
+  decreases areas.size - i
+
+  opening = try opening_of(areas, axis, i)
+  length = opening.high - opening.low
+  min(length, shortest_opening(areas, axis, i + 1) else length)
 }
 
 // The part of the target that some offsets show through the openings inside area i, as a stretch of
@@ -277,6 +286,7 @@ pub spec data View {
   part: Stretch,
   room: Gaps,
   is_innermost_reversed: Bool,
+  shortest_outer_opening: Int?,  // It's none for the outermost area.
 }
 
 // It's none if area i has no opening, or the areas inside it show nothing. It doesn't depend on the
@@ -295,6 +305,7 @@ pub spec fn view_of(
     part: try part_in(areas, offsets, axis, stretch_of(target, axis), i),
     room: room_of(try areas.get(i), room, axis),
     is_innermost_reversed: is_innermost_reversed(areas, axis),
+    shortest_outer_opening: shortest_opening(areas, axis, i + 1),
   }
 }
 
@@ -302,6 +313,11 @@ pub spec fn view_of(
 // short.
 pub spec fn View.shown(self, offset: Int) -> Int {
   @part.moved(@line.shift(offset)).overlap(@opening)
+}
+
+// Says that the area already shows enough of its part to fill the shortest opening outside it.
+pub spec fn View.shows_enough(self) -> Bool {
+  @shortest_outer_opening is some(length) and @shown(@line.current()) >= length
 }
 
 spec fn View.is_long(self) -> Bool { @part.high - @part.low > @opening.high - @opening.low }
@@ -383,6 +399,7 @@ pub spec fn View.is_as_close(self, offset: Int, rival: Int, alignment: Alignment
 // All that the rules for one area ask of an offset, when it's compared with a rival.
 pub spec fn View.meets_rules(self, offset: Int, rival: Int, alignment: Alignment) -> Bool {
   current = @line.current()
+  if alignment == :nearest and @shows_enough() { return offset == current }
   if @shown(offset) < @shown(rival) { return false }
   if alignment == :nearest and offset == current { return true }
   if alignment == :nearest and @shown(offset) <= @shown(current) { return false }

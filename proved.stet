@@ -1,7 +1,7 @@
 // The package's rules, stated of its public functions. This file is only here for its proofs.
 part proofs/proved
 
-import ./chain { carried_to, offset_at, seen_from, window_at }
+import ./chain { bottleneck_from, carried_to, offset_at, seen_from, window_at }
 import ./intoview {
   Alignment, Area, Insets, Point, Rect, Visibility, is_in_range, scroll_into_view, visibility,
   with_offsets, x_request, x_span, x_track, y_request, y_span, y_track,
@@ -9,10 +9,10 @@ import ./intoview {
 import ./meaning {
   Axis, Gaps, Stretch, View, along, also_shows_all, are_allowed, asks_for_high_edge,
   differ_in_holds, differ_in_room, differ_in_snaps, is_clear, is_in_view, length_in_view, line_of,
-  opening_of, part_in, stretch_of, view_of,
+  opening_of, part_in, shortest_opening, stretch_of, view_of,
 }
 import ./span { Length, Span }
-import ./track { Request, Track, Window }
+import ./track { Request, Track, Window, WindowSize }
 
 // What it means to be seen, written without any of the package's code: a rectangle in the content
 // of area i is drawn clear of the covers of that area, and of each one outside it.
@@ -200,6 +200,20 @@ pub proof fn nearest_only_moves_to_show_more(
 
   claim length_in_view(areas, after, axis, 0, stretch_of(target, axis)) > seen
     or every i in 0..areas.size { along(after[i], axis) == along(before[i], axis) }
+
+  tracks = tracks_of(areas, axis)
+  resting = tracks_of(with_offsets(areas, before), axis)
+  scrolled = tracks_of(with_offsets(areas, after), axis)
+  request = request_of(areas, :nearest, room, axis)
+  length_is_seen(areas, before, axis, resting, 0, stretch_of(target, axis))
+  length_is_seen(areas, after, axis, scrolled, 0, stretch_of(target, axis))
+  if areas.size > 0 {
+    if chain.could_show(tracks, span_of(target, axis), seen + 1, 0) {
+      chain.keeps_size(tracks, scrolled, span_of(target, axis), request, seen + 1, 0)
+    } else {
+      chain.keeps_place(tracks, resting, span_of(target, axis), request, seen, 0)
+    }
+  }
 }
 
 // No offsets that are in range and keep the holds show more of the target, in width or in height.
@@ -244,7 +258,8 @@ pub proof fn no_offsets_show_more(
 }
 
 // Each area shows as much as any offset that it allows would, or else comes as near as it can. One
-// that has nothing to show, or nowhere to show it, stays where it is.
+// that has nothing to show, or nowhere to show it, stays where it is. In nearest mode, so does one
+// that already shows enough to fill the shortest opening outside it.
 pub proof fn each_area_shows_the_most(
   areas: [Area],
   target: Rect,
@@ -259,8 +274,10 @@ pub proof fn each_area_shows_the_most(
 
   spec offsets = scroll_into_view(areas, target, horizontal, vertical, room).offsets
   spec landed = along(offsets[i], axis)
+  spec alignment = if axis == :x { horizontal } else { vertical }
 
-  claim if view_of(areas, offsets, axis, target, room, i) is some(view) {
+  claim if view_of(areas, offsets, axis, target, room, i) is some(view)
+      and not (alignment == :nearest and view.shows_enough()) {
     view.shown(landed) >= view.shown(rival)
   } else {
     landed == line_of(areas[i], axis).current()
@@ -299,7 +316,8 @@ pub proof fn each_area_snaps(
   request = request_of(areas, alignment, room, axis)
   if window_at(tracks_of(areas, axis), i) is some(window)
       and carried_to(tracks_of(areas, axis), span_of(target, axis), request, i) is some(part) {
-    track_snaps(areas[i], axis, window, part, request, snap)
+    bottleneck = bottleneck_from(tracks_of(areas, axis), i + 1)
+    track_snaps(areas[i], axis, window, bottleneck, part, request, snap)
   }
 }
 
@@ -361,7 +379,8 @@ pub proof fn each_area_leaves_the_most_room(
   request = request_of(areas, alignment, room, axis)
   if window_at(tracks_of(areas, axis), i) is some(window)
       and carried_to(tracks_of(areas, axis), span_of(target, axis), request, i) is some(part) {
-    track_is_aligned(areas[i], axis, window, part, request, rival)
+    bottleneck = bottleneck_from(tracks_of(areas, axis), i + 1)
+    track_is_aligned(areas[i], axis, window, bottleneck, part, request, rival)
   }
 }
 
@@ -411,7 +430,8 @@ pub proof fn each_area_is_aligned(
   request = request_of(areas, alignment, room, axis)
   if window_at(tracks_of(areas, axis), i) is some(window)
       and carried_to(tracks_of(areas, axis), span_of(target, axis), request, i) is some(part) {
-    track_is_aligned(areas[i], axis, window, part, request, rival)
+    bottleneck = bottleneck_from(tracks_of(areas, axis), i + 1)
+    track_is_aligned(areas[i], axis, window, bottleneck, part, request, rival)
   }
 }
 

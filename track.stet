@@ -40,7 +40,9 @@ fn Track.origin(self, offset: Coordinate) -> Int {
 // always has some size, since not even a caret shows through less.
 pub data Window { low: Length, high: Length } where low < high
 
-fn Window.size(self) -> Int { @high - @low }
+pub type WindowSize = Length where it > 0
+
+pub fn Window.size(self) -> WindowSize { @high - @low }
 
 // Returns the part of the viewport that's uncovered, and lies in a span of the outer content.
 pub fn Track.window(self, outer: Span) -> Window? {
@@ -137,8 +139,14 @@ pub fn Track.aim_for(self, window: Window, target: Span, request: Request) -> Ai
 }
 
 // Returns the offset to scroll to. Unless the track is held, it shows as much of the target as any
-// offset would.
-pub fn Track.offset_for(self, window: Window, target: Span, request: Request) -> Length {
+// offset would, or else enough to fill the bottleneck, which is the shortest window outside it.
+pub fn Track.offset_for(
+  self,
+  window: Window,
+  bottleneck: WindowSize?,
+  target: Span,
+  request: Request,
+) -> Length {
   // It ends on a snap point if it heeds one that shows as much, unless nearest leaves it alone.
   claim if not @is_held and @amount_shown(window, target, result) is some(amount) {
     (request.alignment == :nearest and result == @in_range(@offset))
@@ -160,7 +168,16 @@ pub fn Track.offset_for(self, window: Window, target: Span, request: Request) ->
   first = @in_range(min(at_start, at_end))
   last = @in_range(max(at_start, at_end))
 
-  if alignment == :nearest and first <= current <= last { return current }
+  if alignment == :nearest {
+    if first <= current <= last { return current }
+
+    // Showing more here would show no more on the screen, and would lose the reader's place.
+    if bottleneck is some(enough)
+        and target.overlap(@content_in(window, current)) is some(shown)
+        and shown.size() >= enough {
+      return current
+    }
+  }
 
   aim = @aim_for(window, target, request)
   unsnapped = aim.preferred.clamp(aim.first, aim.last)

@@ -26,6 +26,7 @@ proof fn reach_ignores_offsets(tracks: [Track], other: [Track], i: Int) {
   decreases tracks.size - i
 
   claim reach_from(other, i) == reach_from(tracks, i)
+  claim bottleneck_from(other, i) == bottleneck_from(tracks, i)
 
   if i < tracks.size { reach_ignores_offsets(tracks, other, i + 1) }
 }
@@ -33,14 +34,14 @@ proof fn reach_ignores_offsets(tracks: [Track], other: [Track], i: Int) {
 proof fn step_settles(
   track: Track,
   moved: Track,
-  window: Window?,
+  outlook: Outlook,
   carried: Span?,
   request: Request,
 ) {
-  require moved == Track { ..track, offset: step_outward(track, window, carried, request).offset }
+  require moved == Track { ..track, offset: step_outward(track, outlook, carried, request).offset }
 
-  claim step_outward(moved, window, carried, request)
-    == step_outward(track, window, carried, request)
+  claim step_outward(moved, outlook, carried, request)
+    == step_outward(track, outlook, carried, request)
 }
 
 // A second pass gives each track the same window and the same part of the target as the first.
@@ -54,7 +55,7 @@ pub proof fn settles(tracks: [Track], scrolled: [Track], target: Span, request: 
   if i > 0 { settles(tracks, scrolled, target, request, i - 1) }
   reach_ignores_offsets(tracks, scrolled, i + 1)
   carried = carried_to(tracks, target, request, i)
-  step_settles(tracks[i], scrolled[i], window_at(tracks, i), carried, request)
+  step_settles(tracks[i], scrolled[i], outlook_at(tracks, i), carried, request)
 }
 
 pub spec fn are_in_range(tracks: [Track]) -> Bool {
@@ -70,13 +71,16 @@ pub spec fn shows(window: Span?, part: Span?, size: Int) -> Bool {
   window is some(a) and part is some(b) and b.part_in(a) is some(shown) and shown.size() >= size
 }
 
-// Whatever some offsets in range can show is within reach.
+// Whatever some offsets in range can show is within reach, and fits through the bottleneck.
 pub proof fn seen_is_reachable(tracks: [Track], other: [Track], i: Int) {
   require is_same_layout(tracks, other) and are_in_range(other) and 0 <= i <= tracks.size
   require seen_from(other, i) is not none
   decreases tracks.size - i
 
   claim contains(reach_from(tracks, i), seen_from(other, i))
+  claim if bottleneck_from(tracks, i) is some(most) and seen_from(other, i) is some(seen) {
+    seen.size() <= most
+  }
 
   if i < tracks.size { seen_is_reachable(tracks, other, i + 1) }
 }
@@ -98,13 +102,34 @@ pub proof fn stays(tracks: [Track], target: Span, request: Request, i: Int) {
   }
 }
 
-// If other offsets show `size` of the target, then the ones that `scroll` picks do too. It's enough
-// that so much of what arrives at a track is within its reach, since what it then carries outward
-// is all within the reach of the next.
-proof fn keeps_size(
+// Says that `size` of a part is within the reach of track i, and fits through every window from
+// there outward.
+pub spec fn could_show(tracks: [Track], part: Span?, size: Int, i: Int) -> Bool {
+  shows(reach_from(tracks, i), part, size)
+    and if bottleneck_from(tracks, i) is some(most) { size <= most } else { true }
+}
+
+proof fn step_keeps_size(
+  track: Track,
+  window: Window,
+  bottleneck: WindowSize?,
+  part: Span,
+  request: Request,
+  size: Int,
+) {
+  require shows(track.reach(window), part, size)
+  require size <= narrowed(bottleneck, window)
+
+  spec offset = track.offset_for(window, bottleneck, part, request)
+
+  claim shows(track.content_in(window, offset), part, size)
+}
+
+// If `size` of what arrives at a track could be shown, then the offsets that `scroll` picks show
+// that much, since what the track carries outward is all within the reach of the next.
+pub proof fn keeps_size(
   tracks: [Track],
   scrolled: [Track],
-  other: [Track],
   target: Span,
   request: Request,
   size: Int,
@@ -113,19 +138,48 @@ proof fn keeps_size(
   spec carried = carried_to(tracks, target, request, i)
 
   require is_scrolled(tracks, scrolled, target, request) and 0 <= i <= tracks.size
-  require is_same_layout(tracks, other) and are_in_range(other)
-  require seen_from(other, i) is some(seen) and seen.size() >= size
-  require shows(reach_from(tracks, i), carried, size)
+  require could_show(tracks, carried, size, i)
   decreases tracks.size - i
 
   claim shows(seen_from(scrolled, i), carried, size)
 
   if i < tracks.size {
-    seen_is_reachable(tracks, other, i + 1)
     prove window_at(tracks, i) is some(window) and window.high - window.low >= size
+    if window_at(tracks, i) is some(window) and carried is some(part) {
+      step_keeps_size(tracks[i], window, bottleneck_from(tracks, i + 1), part, request, size)
+    }
+
     prove carried_to(tracks, target, request, i + 1) is some(part) and part.size() >= size
     prove contains(reach_from(tracks, i + 1), carried_to(tracks, target, request, i + 1))
-    keeps_size(tracks, scrolled, other, target, request, size, i + 1)
+    keeps_size(tracks, scrolled, target, request, size, i + 1)
+  }
+}
+
+// If `size` of what arrives at track i is in view, and no more could be, then nearest mode moves
+// nothing from there outward. `resting` is the chain once it's been pulled into range.
+pub proof fn keeps_place(
+  tracks: [Track],
+  resting: [Track],
+  target: Span,
+  request: Request,
+  size: Int,
+  i: Int,
+) {
+  spec carried = carried_to(tracks, target, request, i)
+
+  require request.alignment == :nearest and size > 0 and 0 <= i <= tracks.size
+  require is_same_layout(tracks, resting) and are_in_range(resting)
+  require every j in 0..tracks.size { resting[j].offset == tracks[j].in_range(tracks[j].offset) }
+  require shows(seen_from(resting, i), carried, size)
+  require not could_show(tracks, carried, size + 1, i)
+  decreases tracks.size - i
+
+  claim every j in i..tracks.size { offset_at(tracks, target, request, j) == resting[j].offset }
+
+  if i < tracks.size {
+    seen_is_reachable(tracks, resting, i + 1)
+    prove offset_at(tracks, target, request, i) == resting[i].offset
+    keeps_place(tracks, resting, target, request, size, i + 1)
   }
 }
 
@@ -145,7 +199,7 @@ pub proof fn shows_the_most(
 
   if visible_part(other, target) is some(rival) {
     seen_is_reachable(tracks, other, 0)
-    keeps_size(tracks, scrolled, other, target, request, rival.size(), 0)
+    keeps_size(tracks, scrolled, target, request, rival.size(), 0)
   }
 }
 
@@ -194,6 +248,7 @@ proof fn reach_ignores_snaps(tracks: [Track], other: [Track], i: Int) {
   decreases tracks.size - i
 
   claim reach_from(other, i) == reach_from(tracks, i)
+  claim bottleneck_from(other, i) == bottleneck_from(tracks, i)
 
   if i < tracks.size { reach_ignores_snaps(tracks, other, i + 1) }
 }
@@ -219,6 +274,7 @@ proof fn step_cuts_alike(
   track: Track,
   other: Track,
   window: Window,
+  bottleneck: WindowSize?,
   part: Span,
   other_part: Span,
   request: Request,
@@ -226,8 +282,11 @@ proof fn step_cuts_alike(
   require other == Track { ..track, snaps: other.snaps } and request.alignment is :start | :end
   require are_alike(track.reach(window), part, other_part)
 
-  claim cut_off(track.content_in(window, track.offset_for(window, part, request)), part)
-    == cut_off(other.content_in(window, other.offset_for(window, other_part, request)), other_part)
+  spec offset = track.offset_for(window, bottleneck, part, request)
+  spec other_offset = other.offset_for(window, bottleneck, other_part, request)
+
+  claim cut_off(track.content_in(window, offset), part)
+    == cut_off(other.content_in(window, other_offset), other_part)
 }
 
 // What's cut off from track i outward is what that track cuts off, and then what the others do.
@@ -282,7 +341,7 @@ pub proof fn shows_alike(
     cuts_add_up(tracks, scrolled, target, request, i)
     cuts_add_up(other, moved, target, request, i)
     if window_at(tracks, i) is some(window) and carried is some(a) and other_carried is some(b) {
-      step_cuts_alike(tracks[i], other[i], window, a, b, request)
+      step_cuts_alike(tracks[i], other[i], window, bottleneck_from(tracks, i + 1), a, b, request)
       if cut_off(tracks[i].content_in(window, scrolled[i].offset), a) is not none {
         shows_alike(tracks, scrolled, other, moved, target, request, i + 1)
       }

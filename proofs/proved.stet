@@ -58,6 +58,33 @@ proof fn clear_is_seen(
   }
 }
 
+proof fn length_is_seen(
+  areas: [Area],
+  offsets: [Point],
+  axis: Axis,
+  tracks: [Track],
+  i: Int,
+  part: Stretch,
+) {
+  require are_placed(areas, offsets, axis, tracks) and 0 <= i <= areas.size
+  require part.low <= part.high and holds(span.everywhere, part.low, part.high - part.low)
+  decreases areas.size - i
+
+  claim length_in_view(areas, offsets, axis, i, part)
+    == if seen_from(tracks, i) is some(seen) {
+      max(part.overlap(Stretch { low: seen.low, high: seen.high }), 0)
+    } else {
+      0
+    }
+
+  if i < areas.size {
+    line = line_of(areas[i], axis)
+    if part.moved(line.shift(along(offsets[i], axis))).cut_to(line.uncovered) is some(drawn) {
+      length_is_seen(areas, offsets, axis, tracks, i + 1, drawn.moved(line.position))
+    }
+  }
+}
+
 spec fn is_same_window(opening: Stretch?, window: Window?) -> Bool {
   opening == window.map(it => Stretch { low: it.low, high: it.high })
 }
@@ -73,6 +100,19 @@ proof fn opening_is_window(areas: [Area], axis: Axis, i: Int) {
   claim is_same_window(opening_of(areas, axis, i), window_at(tracks_of(areas, axis), i))
 
   if i + 1 < areas.size { opening_is_window(areas, axis, i + 1) }
+}
+
+proof fn shortest_is_bottleneck(areas: [Area], axis: Axis, i: Int) {
+  require 0 <= i <= areas.size
+  decreases areas.size - i
+
+  claim shortest_opening(areas, axis, i)
+    == bottleneck_from(tracks_of(areas, axis), i).map(it => Int(it))
+
+  if i < areas.size {
+    opening_is_window(areas, axis, i)
+    shortest_is_bottleneck(areas, axis, i + 1)
+  }
 }
 
 // Says that some offsets are the ones that the code picks on one axis.
@@ -110,7 +150,14 @@ proof fn part_is_carried(
 }
 
 // The view that a track is given.
-spec fn view_from(area: Area, axis: Axis, window: Window, part: Span, request: Request) -> View {
+spec fn view_from(
+  area: Area,
+  axis: Axis,
+  window: Window,
+  bottleneck: WindowSize?,
+  part: Span,
+  request: Request,
+) -> View {
   own = track_of(area, axis).room
   View {
     line: line_of(area, axis),
@@ -118,6 +165,7 @@ spec fn view_from(area: Area, axis: Axis, window: Window, part: Span, request: R
     part: Stretch { low: part.low, high: part.high },
     room: Gaps { low: max(own.low, request.room.low), high: max(own.high, request.room.high) },
     is_innermost_reversed: request.is_innermost_reversed,
+    shortest_outer_opening: bottleneck.map(it => Int(it)),
   }
 }
 
@@ -136,18 +184,21 @@ proof fn lands_as_its_track(
   spec offsets = scroll_into_view(areas, target, horizontal, vertical, room).offsets
   spec request = request_of(areas, if axis == :x { horizontal } else { vertical }, room, axis)
   spec tracks = tracks_of(areas, axis)
+  spec bottleneck = bottleneck_from(tracks, i + 1)
 
   claim if window_at(tracks, i) is some(window)
       and carried_to(tracks, span_of(target, axis), request, i) is some(part) {
     view_of(areas, offsets, axis, target, room, i)
-        == view_from(areas[i], axis, window, part, request)
-      and along(offsets[i], axis) == track_of(areas[i], axis).offset_for(window, part, request)
+        == view_from(areas[i], axis, window, bottleneck, part, request)
+      and along(offsets[i], axis)
+        == track_of(areas[i], axis).offset_for(window, bottleneck, part, request)
   } else {
     view_of(areas, offsets, axis, target, room, i) is none
       and along(offsets[i], axis) == line_of(areas[i], axis).current()
   }
 
   opening_is_window(areas, axis, i)
+  shortest_is_bottleneck(areas, axis, i + 1)
   part_is_carried(areas, offsets, axis, target, request, i)
 }
 
@@ -162,13 +213,14 @@ proof fn track_snaps(
   area: Area,
   axis: Axis,
   window: Window,
+  bottleneck: WindowSize?,
   part: Span,
   request: Request,
   snap: Int,
 ) {
   spec alignment = request.alignment
-  spec view = view_from(area, axis, window, part, request)
-  spec landed = track_of(area, axis).offset_for(window, part, request)
+  spec view = view_from(area, axis, window, bottleneck, part, request)
+  spec landed = track_of(area, axis).offset_for(window, bottleneck, part, request)
 
   require view.line.snaps_at(snap) and view.line.allows(snap)
 
@@ -184,12 +236,13 @@ proof fn aim_measures_alike(
   area: Area,
   axis: Axis,
   window: Window,
+  bottleneck: WindowSize?,
   part: Span,
   request: Request,
   offset: Length,
 ) {
   spec alignment = request.alignment
-  spec view = view_from(area, axis, window, part, request)
+  spec view = view_from(area, axis, window, bottleneck, part, request)
   spec aim = track_of(area, axis).aim_for(window, part, request)
 
   require not view.line.is_held and view.line.allows(offset)
@@ -205,18 +258,20 @@ proof fn track_meets_its_aim(
   area: Area,
   axis: Axis,
   window: Window,
+  bottleneck: WindowSize?,
   part: Span,
   request: Request,
   rival: Length,
 ) {
   spec alignment = request.alignment
-  spec view = view_from(area, axis, window, part, request)
+  spec view = view_from(area, axis, window, bottleneck, part, request)
   spec aim = track_of(area, axis).aim_for(window, part, request)
-  spec landed = track_of(area, axis).offset_for(window, part, request)
+  spec landed = track_of(area, axis).offset_for(window, bottleneck, part, request)
 
   require not view.line.is_held and view.line.allows(rival)
 
   claim view.shown(landed) >= view.shown(aim.first)
+    or (alignment == :nearest and landed == view.line.current())
   claim if view.shown(rival) >= view.shown(landed)
       and (view.heeds(rival, alignment) or not view.heeds(landed, alignment)) {
     not aim.prefers(rival, landed) or (alignment == :nearest and landed == view.line.current())
@@ -230,13 +285,14 @@ proof fn track_is_aligned(
   area: Area,
   axis: Axis,
   window: Window,
+  bottleneck: WindowSize?,
   part: Span,
   request: Request,
   rival: Int,
 ) {
   spec alignment = request.alignment
-  spec view = view_from(area, axis, window, part, request)
-  spec landed = track_of(area, axis).offset_for(window, part, request)
+  spec view = view_from(area, axis, window, bottleneck, part, request)
+  spec landed = track_of(area, axis).offset_for(window, bottleneck, part, request)
 
   require view.line.allows(rival)
 
@@ -259,9 +315,9 @@ proof fn track_is_aligned(
   }
 
   if not view.line.is_held {
-    track_meets_its_aim(area, axis, window, part, request, rival)
-    aim_measures_alike(area, axis, window, part, request, landed)
-    aim_measures_alike(area, axis, window, part, request, rival)
+    track_meets_its_aim(area, axis, window, bottleneck, part, request, rival)
+    aim_measures_alike(area, axis, window, bottleneck, part, request, landed)
+    aim_measures_alike(area, axis, window, bottleneck, part, request, rival)
     snaps_alike(area, axis, landed)
   }
 }

@@ -302,12 +302,23 @@ fn goal_for(line: Line, innermost: Line, goal: Goal) -> Goal {
   }
 }
 
+// Says that nearest leaves a line alone, as it shows enough units to fill one of the outer lines.
+fn shows_enough(line: Line, outer: [Line], goal: Goal) -> Bool {
+  shown = min(seen_units([line], [line.current()], goal).size, goal.size)
+  goal.alignment == :nearest and List.filled_by(outer.size, i => Int(i)).any(i => {
+    reachable_part(outer[i..], goal) is some(open) and shown >= open.high_edge() - open.low_edge()
+  })
+}
+
 // Searches each area in turn, for the units of the target that the one inside it shows.
 fn expected_offsets(lines: [Line], target: Goal) -> List<Int> {
   var offsets = lines.map(line => line.current()), goal = target
   for i in 0..lines.size {
     line = reachable_part(lines[i..], goal) else break
-    offsets[i] = expected_offset(line, goal_for(line, lines[0], goal)) else closer_end(line, goal)
+    if not shows_enough(line, lines[i + 1..], goal) {
+      offsets[i] = expected_offset(line, goal_for(line, lines[0], goal)) else closer_end(line, goal)
+    }
+
     if goal.size == 0 {
       // If this area only shows one side of a caret, then the outer ones have to show that side.
       sides = seen_units([line], [offsets[i]], Goal { ..goal, at: goal.at - 1, size: 2 })

@@ -57,9 +57,16 @@ test "a snap point that cuts the target is passed over, even if an outer area cu
     == Outcome { offsets: [Point { y: 500 }, Point {}], visibility: :partial(row(500, 50)) }
 }
 
-test "nearest shows more of the target in an inner area, even if an outer one has no room for it" {
+test "nearest leaves an inner area alone if an outer one has no room for more of the target" {
   inner = Area { ..page(520), snaps_y: [520] }
   expect visibility([inner, panel], row(500, 80)) == :partial(row(520, 50))
+  expect scroll_into_view([inner, panel], row(500, 80))
+    == Outcome { offsets: [Point { y: 520 }, Point {}], visibility: :partial(row(520, 50)) }
+}
+
+test "if nearest has to move an inner area, it shows more there than an outer one has room for" {
+  inner = Area { ..page(531), snaps_y: [520] }
+  expect visibility([inner, panel], row(500, 80)) == :partial(row(531, 49))
   expect scroll_into_view([inner, panel], row(500, 80))
     == Outcome { offsets: [Point { y: 500 }, Point {}], visibility: :partial(row(500, 50)) }
 }
