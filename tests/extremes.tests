@@ -137,3 +137,48 @@ test "the largest content is held at its far end, whatever its million snap poin
   expect outcome.offsets == [Point { x: largest - 100 }]
   expect outcome.visibility == :partial(Rect { x: largest - 100, width: 1, height: 10 })
 }
+
+// At offset 50, each area but the outermost shows all of the one inside it.
+fn deep_chain(offset: Int, outermost_height: Int) -> List<Area> {
+  area = Area {
+    frame: Rect { y: 50, width: 10, height: 10 },
+    content: Extent { width: 10, height: 100 },
+    offset: Point { y: offset },
+  }
+
+  List.filled(199_999, area)
+    + [Area { ..area, frame: Rect { width: 10, height: outermost_height } }]
+}
+
+test "the innermost area picks the edge for the outermost of a very deep chain" {
+  var areas = deep_chain(0, 4)
+  areas[0].is_reversed_y = true
+  outcome = scroll_into_view(areas, Rect { y: 20, width: 10, height: 60 }, vertical: :start)
+  expect outcome.offsets.last() == Point { y: 56 }
+  expect outcome.visibility == :partial(Rect { y: 76, width: 10, height: 4 })
+}
+
+test "the outermost area of a very deep chain says what's enough for the innermost" {
+  // The innermost shows the first 4 of the target.
+  target = Rect { y: 56, width: 10, height: 30 }
+  expect scroll_into_view(deep_chain(50, 4), target).offsets[0] == Point { y: 50 }
+  expect scroll_into_view(deep_chain(50, 5), target).offsets[0] == Point { y: 56 }
+}
+
+test "what's enough is measured exactly in the largest areas" {
+  half = largest / 2
+  outer = Area {
+    frame: Rect { width: half - 1, height: 10 },
+    content: Extent { width: half, height: 10 },
+  }
+
+  inner = Area {
+    frame: Rect { width: half, height: 10 },
+    content: Extent { width: largest, height: 10 },
+  }
+
+  expect scroll_into_view([inner, outer], Rect { x: 1, width: half, height: 10 }).offsets
+    == [Point {}, Point { x: 1 }]
+  expect scroll_into_view([inner, outer], Rect { x: 2, width: half, height: 10 }).offsets
+    == [Point { x: 2 }, Point {}]
+}
