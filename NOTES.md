@@ -52,6 +52,8 @@ None.
 - An area that can't show any of the target goes as near as it can, snap point or not.
 - An inner area doesn't give way so that an outer one can snap or move less. So a pager can be left
   between two pages, when the list inside it could have scrolled farther instead.
+- An inner area doesn't move for room that the outer ones can't give. So nearest can leave a field
+  flush against the keyboard, when the page is at the end of its range.
 - An area's own room is for that area alone. The areas around it only use their own and the request's.
 - An area's own room on one side can cut into the request's on the other. With 41 spare, a request for
   30 at the bottom gets it all. But if the area has 50 of its own at the top, the two sides share, and

@@ -84,6 +84,10 @@ can show itself, on a snap point if it can, so it may still move farther than th
 An area also counts as covered any part of itself that the outer areas could never scroll into view.
 So a panel lifts the target above the keyboard of a page that can't scroll.
 
+**Ask again when a keyboard or another cover goes away.** If an area can't show any of the target, the
+areas outside it stay where they are on that axis. So the target may still be out of sight once the
+cover has gone.
+
 ## Leaving room
 To keep a field's label and error message in sight, ask for room. Don't pad the target.
 
@@ -195,7 +199,8 @@ inner areas where they landed.
 ### Where the proofs stop
 - An overscrolled area does move, even if it's held or the target is visible. It's first pulled to the
   nearer end of its range, which may be no snap point. The rule that a visible target moves nothing
-  supposes that no area was overscrolled, and the other rules count movement from that end.
+  supposes that no area was overscrolled. The other rules count movement from that end, and go by what
+  shows there.
 - Snapping, room and least movement are proved area by area, from the inside out. Other offsets may
   move less in total, or let more areas snap, and an outer area may cut off the room that an inner one
   left.

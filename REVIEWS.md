@@ -1,4 +1,6 @@
 # Reviews
+The owner has settled questions 1 to 7 below. The rules changed for 1 and 6, and stay as they were for
+the others. README.md and NOTES.md say what holds today.
 
 ## 2027-01-07, of 4993d3b
 **No bug found.**
