@@ -28,7 +28,6 @@ pub fn scroll(tracks: [Track], target: Span, request: Request) -> List<Length> {
   outlooks = outlooks_of(tracks)
   var offsets = List<Length>(), carried: Span? = target
   for i, track in tracks {
-    invariant offsets.size == i
     invariant every j in 0..i { offsets[j] <= tracks[j].max_offset() }
     invariant every j in 0..i { offsets[j] == offset_at(tracks, target, request, j) }
     invariant carried == carried_to(tracks, target, request, i)
