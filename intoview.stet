@@ -69,14 +69,9 @@ pub fn scroll_into_view(
   claim result.offsets.size == areas.size
   claim every i in 0..areas.size { is_in_range(areas[i], result.offsets[i]) }
   claim every i in 0..areas.size {
-    result.offsets[i].x == chain.offset_at(
-      areas.map(x_track),
-      x_span(target),
-      x_request(areas, horizontal, room),
-      i,
-    )
-      and result.offsets[i].y
-        == chain.offset_at(areas.map(y_track), y_span(target), y_request(areas, vertical, room), i)
+    x = chain.offset_at(areas.map(x_track), x_span(target), x_request(areas, horizontal, room), i)
+    y = chain.offset_at(areas.map(y_track), y_span(target), y_request(areas, vertical, room), i)
+    result.offsets[i].x == x and result.offsets[i].y == y
   }
 
   claim result.visibility == visibility(with_offsets(areas, result.offsets), target)

@@ -120,7 +120,8 @@ pub spec fn is_clear(areas: [Area], offsets: [Point], axis: Axis, i: Int, part: 
   line.uncovered.holds(drawn) and is_clear(areas, offsets, axis, i + 1, drawn.moved(line.position))
 }
 
-// How much of a stretch of area i's content some offsets draw clear of those covers.
+// How much of a stretch of area i's content some offsets draw clear of the covers of that area, and
+// of each one outside it.
 pub spec fn length_in_view(
   areas: [Area],
   offsets: [Point],
