@@ -1,6 +1,8 @@
 // A caret has no width, so it may be on the very edge of an area. Some of that area still has to
 // show.
-import intoview { Alignment, Area, Insets, Outcome, Point, scroll_into_view, visibility }
+import intoview {
+  Alignment, Area, Extent, Insets, Outcome, Point, Rect, scroll_into_view, visibility,
+}
 import ./fixtures { card, carousel, page, placed, row, scrolled_x }
 
 // A field that fills the fourth page of a pager.
@@ -45,4 +47,15 @@ test "the covers of two areas hide a caret where they meet" {
   under_toolbar = Area { ..page(), covered: Insets { top: 50 } }
   under_keyboard = Area { ..page(), covered: Insets { bottom: 50 } }
   expect visibility([under_toolbar, under_keyboard], row(50, 0)) == :hidden
+}
+
+test "a point in the corner of an area brings in one unit of that area on both axes" {
+  inner = Area {
+    frame: Rect { x: 300, y: 300, width: 100, height: 100 },
+    content: Extent { width: 500, height: 500 },
+  }
+
+  outer = Area { ..page(), content: Extent { width: 1000, height: 1000 } }
+  expect scroll_into_view([inner, outer], Rect { width: 0, height: 0 })
+    == Outcome { offsets: [Point {}, Point { x: 201, y: 201 }], visibility: :whole }
 }

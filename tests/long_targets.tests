@@ -236,3 +236,41 @@ test "enough is the shortest opening of all the areas outside, and not just the 
   expect scroll_into_view([list, panel, column(100, 1000, [])], row(600, 900))
     == outcome_y([350, 200, 650], row(600, 100))
 }
+
+test "a held page's opening counts toward what's enough, and shortens the openings inside it" {
+  list = placed(Area { ..column(400, 2000, []), offset: Point { y: 250 } }, 0, 100)
+  inner = placed(column(300, 1000, []), 0, 910)
+  expect scroll_into_view([list, inner, Area { ..phone(600), is_held_y: true }], row(600, 900))
+    == outcome_y([250, 450, 600], row(600, 50))
+  expect scroll_into_view([list, inner, phone(600)], row(600, 900))
+    == outcome_y([600, 100, 850], row(600, 300))
+}
+
+test "each area rounds a center down by its own direction, and not by the innermost area's" {
+  expect scroll_into_view([chat_list(), column(305, 3000, [])], row(1000, 1001), vertical: :center)
+    == outcome_y([1199, 847], row(1348, 305))
+}
+
+test "the innermost area picks the edge on each axis by its direction on that axis" {
+  grid = Area {
+    frame: Rect { x: 500, y: 500, width: 300, height: 300 },
+    content: Extent { width: 2000, height: 2000 },
+    is_reversed_x: true,
+  }
+
+  outer = Area {
+    frame: Rect { width: 200, height: 200 },
+    content: Extent { width: 1000, height: 1000 },
+  }
+
+  target = Rect { x: 400, y: 400, width: 900, height: 900 }
+  expect scroll_into_view([grid, outer], target, :start, :start) == Outcome {
+    offsets: [Point { x: 700, y: 400 }, Point { x: 600, y: 500 }],
+    visibility: :partial(Rect { x: 1100, y: 400, width: 200, height: 200 }),
+  }
+
+  expect scroll_into_view([grid, outer], target, :end, :end) == Outcome {
+    offsets: [Point { x: 1300, y: 1000 }, Point { x: 500, y: 600 }],
+    visibility: :partial(Rect { x: 400, y: 1100, width: 200, height: 200 }),
+  }
+}

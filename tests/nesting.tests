@@ -2,7 +2,7 @@
 import intoview {
   Alignment, Area, Extent, Insets, Outcome, Point, Rect, scroll_into_view, visibility,
 }
-import ./fixtures { card, carousel, page, placed, row, scrolled_x, scrolled_y }
+import ./fixtures { card, carousel, page, phone, placed, row, scrolled_x, scrolled_y }
 
 const panel = Area {
   frame: Rect { y: 600, width: 100, height: 50 },
@@ -75,4 +75,20 @@ test "nearest takes a pager off its page before it moves the list inside any far
   // With the list at 460, the pager could stay at 100.
   pager = Area { ..page(100), covered: Insets { bottom: 40 }, snaps_y: [0, 100, 200] }
   expect scrolled_y([placed(page(), 0, 100), pager], row(500, 20)) == [420, 140]
+}
+
+test "the page finds a target where a reversed list's short content rests, at its bottom" {
+  chat = Area {
+    frame: Rect { y: 700, width: 100, height: 600 },
+    content: Extent { width: 100, height: 200 },
+    is_reversed_y: true,
+  }
+
+  (areas, message) = ([chat, phone()], row(0, 40))
+  expect scroll_into_view(areas, message, vertical: :start)
+    == Outcome { offsets: [Point {}, Point { y: 1044 }], visibility: :whole }
+  expect scroll_into_view(areas, message, vertical: :center)
+    == Outcome { offsets: [Point {}, Point { y: 912 }], visibility: :whole }
+  expect scroll_into_view(areas, message, vertical: each(:end, :nearest))
+    == Outcome { offsets: [Point {}, Point { y: 780 }], visibility: :whole }
 }

@@ -170,3 +170,17 @@ test "an area's own room isn't passed on to the areas around it" {
   areas = [placed(Area { ..carousel(), room: all_around(16) }, 0, 500), page()]
   expect scroll_into_view(areas, card(200, 20)).offsets == [Point { x: 136 }, Point { y: 420 }]
 }
+
+test "nearest doesn't move a panel for room that the page can't give, but end does" {
+  inner = Area {
+    frame: Rect { y: 2400, width: 100, height: 600 },
+    content: Extent { width: 100, height: 3000 },
+    offset: Point { y: 720 },
+  }
+
+  (areas, field, room) = ([inner, phone()], row(1000, 40), Insets { bottom: 16 })
+  expect scroll_into_view(areas, field, room: room)
+    == Outcome { offsets: [Point { y: 720 }, Point { y: 2360 }], visibility: :whole }
+  expect scroll_into_view(areas, field, vertical: :end, room: room)
+    == Outcome { offsets: [Point { y: 736 }, Point { y: 2360 }], visibility: :whole }
+}
