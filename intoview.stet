@@ -1,7 +1,7 @@
 // Works out how nested scrolling areas should move to bring a rectangle into view.
 //
-// A chain of areas is listed from the innermost, which holds the target, to the outermost. A
-// rectangle is measured from the top left corner of the content that holds it, so scrolling doesn't
+// A chain of areas is listed from the innermost, which contains the target, to the outermost. A
+// rectangle is measured from the top left corner of the content that it's in, so scrolling doesn't
 // change it. All numbers are whole, in a unit that the caller chooses.
 
 pub module
@@ -26,7 +26,7 @@ pub data Rect { x: Coordinate = 0, y: Coordinate = 0, width: Length, height: Len
 pub data Insets { top: Length = 0, right: Length = 0, bottom: Length = 0, left: Length = 0 }
 
 pub data Area {
-  // The viewport, as a rectangle in the next area's content. The outermost's x and y don't matter.
+  // Where the area is drawn, in the next area's content. The outermost's x and y don't matter.
   frame: Rect,
   content: Extent,
   // How far the area is scrolled from its start. The range is from 0 to the content's size less the
@@ -46,7 +46,7 @@ pub data Area {
   is_held_y: Bool = false,
 }
 
-// How much of a target can be seen. A part is in the same coordinates as the target.
+// How much of a target can be seen. A piece is in the same coordinates as the target.
 pub type Visibility = hidden | partial(Rect) | whole
 
 // Where the target should end up along one axis. :nearest moves as little as it can. :start and
@@ -98,10 +98,10 @@ pub fn with_offsets(areas: [Area], offsets: [Point]) -> List<Area> {
 
 // Says how much of the target shows through all of the areas, without scrolling them.
 pub fn visibility(areas: [Area], target: Rect) -> Visibility {
-  x = chain.visible_part(areas.map(x_track), x_span(target)) else return :hidden
-  y = chain.visible_part(areas.map(y_track), y_span(target)) else return :hidden
-  part = Rect { x: x.low, y: y.low, width: x.size(), height: y.size() }
-  if part == target { :whole } else { :partial(part) }
+  x = chain.visible_piece(areas.map(x_track), x_span(target)) else return :hidden
+  y = chain.visible_piece(areas.map(y_track), y_span(target)) else return :hidden
+  piece = Rect { x: x.low, y: y.low, width: x.size(), height: y.size() }
+  if piece == target { :whole } else { :partial(piece) }
 }
 
 internal fn x_span(rect: Rect) -> Span { Span { low: rect.x, high: rect.x + rect.width } }
@@ -123,7 +123,7 @@ internal fn y_request(areas: [Area], alignment: Alignment, room: Insets) -> Requ
 internal fn x_track(area: Area) -> Track {
   Track {
     position: area.frame.x,
-    viewport: area.frame.width,
+    frame: area.frame.width,
     content: area.content.width,
     offset: area.offset.x,
     covered_low: area.covered.left,
@@ -138,7 +138,7 @@ internal fn x_track(area: Area) -> Track {
 internal fn y_track(area: Area) -> Track {
   Track {
     position: area.frame.y,
-    viewport: area.frame.height,
+    frame: area.frame.height,
     content: area.content.height,
     offset: area.offset.y,
     covered_low: area.covered.top,

@@ -23,7 +23,7 @@ pub spec fn Stretch.moved(self, distance: Int) -> Stretch {
   Stretch { low: @low + distance, high: @high + distance }
 }
 
-pub spec fn Stretch.holds(self, other: Stretch) -> Bool {
+pub spec fn Stretch.contains(self, other: Stretch) -> Bool {
   @low <= other.low and other.high <= @high
 }
 
@@ -103,21 +103,34 @@ pub spec fn are_allowed(areas: [Area], offsets: [Point], axis: Axis) -> Bool {
 
 // Says that some offsets draw a stretch of area i's content clear of the covers of that area, and
 // of each one outside it. The other axis may still hide it.
-pub spec fn is_in_view(areas: [Area], offsets: [Point], axis: Axis, i: Int, part: Stretch) -> Bool {
-  is_clear(areas, offsets, axis, i, part.units(:before))
-    or is_clear(areas, offsets, axis, i, part.units(:after))
+pub spec fn is_in_view(
+  areas: [Area],
+  offsets: [Point],
+  axis: Axis,
+  i: Int,
+  stretch: Stretch,
+) -> Bool {
+  is_clear(areas, offsets, axis, i, stretch.units(:before))
+    or is_clear(areas, offsets, axis, i, stretch.units(:after))
 }
 
 // The same for a stretch that has some size.
-pub spec fn is_clear(areas: [Area], offsets: [Point], axis: Axis, i: Int, part: Stretch) -> Bool {
+pub spec fn is_clear(
+  areas: [Area],
+  offsets: [Point],
+  axis: Axis,
+  i: Int,
+  stretch: Stretch,
+) -> Bool {
   decreases areas.size - i
 
   area = areas.get(i) else return true
   offset = offsets.get(i) else return false
   line = line_of(area, axis)
-  drawn = part.moved(line.shift(along(offset, axis)))
+  drawn = stretch.moved(line.shift(along(offset, axis)))
 
-  line.uncovered.holds(drawn) and is_clear(areas, offsets, axis, i + 1, drawn.moved(line.position))
+  line.uncovered.contains(drawn)
+    and is_clear(areas, offsets, axis, i + 1, drawn.moved(line.position))
 }
 
 // How much of a stretch of area i's content some offsets draw clear of the covers of that area, and
@@ -127,14 +140,14 @@ pub spec fn length_in_view(
   offsets: [Point],
   axis: Axis,
   i: Int,
-  part: Stretch,
+  stretch: Stretch,
 ) -> Int {
   decreases areas.size - i
 
-  area = areas.get(i) else return part.high - part.low
+  area = areas.get(i) else return stretch.high - stretch.low
   offset = offsets.get(i) else return 0
   line = line_of(area, axis)
-  drawn = part.moved(line.shift(along(offset, axis))).cut_to(line.uncovered) else return 0
+  drawn = stretch.moved(line.shift(along(offset, axis))).cut_to(line.uncovered) else return 0
 
   length_in_view(areas, offsets, axis, i + 1, drawn.moved(line.position))
 }
@@ -220,8 +233,8 @@ spec fn Stretch.through(self, opening: Stretch) -> Stretch? {
   before else after
 }
 
-// An area's opening is the part of its frame that's uncovered, and that the areas outside it could
-// scroll into view while keeping their holds.
+// An area's opening is the stretch of its frame that's uncovered, and that the areas outside it
+// could scroll into view while keeping their holds.
 pub spec fn opening_of(areas: [Area], axis: Axis, i: Int) -> Stretch? {
   decreases areas.size - i
 
@@ -250,9 +263,9 @@ pub spec fn shortest_opening(areas: [Area], axis: Axis, i: Int) -> Int? {
   min(length, shortest_opening(areas, axis, i + 1) else length)
 }
 
-// The part of the target that some offsets show through the openings inside area i, as a stretch of
-// its content.
-pub spec fn part_in(
+// Area i's part is what some offsets show of the target through the openings inside it, as a
+// stretch of its content.
+pub spec fn part_of(
   areas: [Area],
   offsets: [Point],
   axis: Axis,
@@ -263,7 +276,7 @@ pub spec fn part_in(
 
   if i <= 0 { return target }
   inner = line_of(try areas.get(i - 1), axis)
-  part = try part_in(areas, offsets, axis, target, i - 1)
+  part = try part_of(areas, offsets, axis, target, i - 1)
   drawn = part.moved(inner.shift(along(try offsets.get(i - 1), axis)))
   shown = try drawn.through(try opening_of(areas, axis, i - 1))
   shown.moved(inner.position)
@@ -303,7 +316,7 @@ pub spec fn view_of(
   View {
     line: line_of(try areas.get(i), axis),
     opening: try opening_of(areas, axis, i),
-    part: try part_in(areas, offsets, axis, stretch_of(target, axis), i),
+    part: try part_of(areas, offsets, axis, stretch_of(target, axis), i),
     room: room_of(try areas.get(i), room, axis),
     is_innermost_reversed: is_innermost_reversed(areas, axis),
     shortest_outer_opening: shortest_opening(areas, axis, i + 1),

@@ -1,7 +1,7 @@
 // The package's rules, stated of its public functions. This file is only here for its proofs.
 part proofs/proved
 
-import ./chain { bottleneck_from, carried_to, offset_at, seen_from, window_at }
+import ./chain { shortest_opening_from, part_at, offset_at, seen_from, opening_at }
 import ./intoview {
   Alignment, Area, Insets, Point, Rect, Visibility, is_in_range, scroll_into_view, visibility,
   with_offsets, x_request, x_span, x_track, y_request, y_span, y_track,
@@ -9,10 +9,10 @@ import ./intoview {
 import ./meaning {
   Axis, Gaps, Stretch, View, along, also_shows_all, are_allowed, asks_for_high_edge,
   differ_in_holds, differ_in_room, differ_in_snaps, is_clear, is_in_view, length_in_view, line_of,
-  opening_of, part_in, shortest_opening, stretch_of, view_of,
+  opening_of, part_of, shortest_opening, stretch_of, view_of,
 }
 import ./span { Length, Span }
-import ./track { Request, Track, Window, WindowSize }
+import ./track { Opening, OpeningSize, Request, Track }
 
 // What it means to be seen, written without any of the package's code: a rectangle in the content
 // of area i is drawn clear of the covers of that area, and of each one outside it.
@@ -29,8 +29,8 @@ spec fn is_seen(areas: [Area], i: Int, x: Int, y: Int, width: Int, height: Int) 
     and is_seen(areas, i + 1, frame.x + left, frame.y + top, width, height)
 }
 
-spec fn drawn_at(at: Int, offset: Int, spare_room: Int, is_reversed: Bool) -> Int {
-  if is_reversed { at + spare_room + offset } else { at - offset }
+spec fn drawn_at(at: Int, offset: Int, unfilled: Int, is_reversed: Bool) -> Int {
+  if is_reversed { at + unfilled + offset } else { at - offset }
 }
 
 spec fn fits_between(at: Int, size: Int, low: Int, high: Int) -> Bool {
@@ -65,12 +65,12 @@ pub proof fn visibility_is_true(areas: [Area], target: Rect, piece: Rect) {
 
   claim can_be_seen(areas, piece) == match visibility(areas, target) {
     :hidden => false
-    :partial(part) => is_piece_of(piece, part)
+    :partial(visible) => is_piece_of(piece, visible)
     :whole => true
   }
 
-  claim if visibility(areas, target) is :partial(part) {
-    is_piece_of(part, target) and part != target
+  claim if visibility(areas, target) is :partial(visible) {
+    is_piece_of(visible, target) and visible != target
   }
 
   (width, height) = (max(piece.width, 1), max(piece.height, 1))
@@ -81,18 +81,18 @@ pub proof fn visibility_is_true(areas: [Area], target: Rect, piece: Rect) {
   seen_on_both_axes(areas, 0, left, top, width, height)
 }
 
-spec fn holds(seen: Span?, at: Int, size: Int) -> Bool {
+spec fn span_contains(seen: Span?, at: Int, size: Int) -> Bool {
   seen is some(span) and span.low <= at and at + size <= span.high
 }
 
 proof fn seen_on_both_axes(areas: [Area], i: Int, x: Int, y: Int, width: Int, height: Int) {
   require 0 <= i <= areas.size and width > 0 and height > 0
-  require holds(span.everywhere, x, width) and holds(span.everywhere, y, height)
+  require span_contains(span.everywhere, x, width) and span_contains(span.everywhere, y, height)
   decreases areas.size - i
 
   claim is_seen(areas, i, x, y, width, height)
-    == (holds(seen_from(areas.map(x_track), i), x, width)
-      and holds(seen_from(areas.map(y_track), i), y, height))
+    == (span_contains(seen_from(areas.map(x_track), i), x, width)
+      and span_contains(seen_from(areas.map(y_track), i), y, height))
 
   if areas.get(i) is some(area) {
     (frame, covered) = (area.frame, area.covered)
@@ -233,9 +233,9 @@ pub proof fn no_offsets_show_more(
   claim match visibility(with_offsets(areas, other), target) {
     :hidden => true
     :partial(rival) => outcome.visibility == :whole
-      or (outcome.visibility is :partial(part)
-        and part.width >= rival.width
-        and part.height >= rival.height)
+      or (outcome.visibility is :partial(piece)
+        and piece.width >= rival.width
+        and piece.height >= rival.height)
     :whole => outcome.visibility == :whole
   }
 
@@ -314,10 +314,10 @@ pub proof fn each_area_snaps(
 
   lands_as_its_track(areas, target, horizontal, vertical, room, axis, i)
   request = request_of(areas, alignment, room, axis)
-  if window_at(tracks_of(areas, axis), i) is some(window)
-      and carried_to(tracks_of(areas, axis), span_of(target, axis), request, i) is some(part) {
-    bottleneck = bottleneck_from(tracks_of(areas, axis), i + 1)
-    track_snaps(areas[i], axis, window, bottleneck, part, request, snap)
+  if opening_at(tracks_of(areas, axis), i) is some(opening)
+      and part_at(tracks_of(areas, axis), span_of(target, axis), request, i) is some(part) {
+    shortest = shortest_opening_from(tracks_of(areas, axis), i + 1)
+    track_snaps(areas[i], axis, opening, shortest, part, request, snap)
   }
 }
 
@@ -377,10 +377,10 @@ pub proof fn each_area_leaves_the_most_room(
 
   lands_as_its_track(areas, target, horizontal, vertical, room, axis, i)
   request = request_of(areas, alignment, room, axis)
-  if window_at(tracks_of(areas, axis), i) is some(window)
-      and carried_to(tracks_of(areas, axis), span_of(target, axis), request, i) is some(part) {
-    bottleneck = bottleneck_from(tracks_of(areas, axis), i + 1)
-    track_is_aligned(areas[i], axis, window, bottleneck, part, request, rival)
+  if opening_at(tracks_of(areas, axis), i) is some(opening)
+      and part_at(tracks_of(areas, axis), span_of(target, axis), request, i) is some(part) {
+    shortest = shortest_opening_from(tracks_of(areas, axis), i + 1)
+    track_is_aligned(areas[i], axis, opening, shortest, part, request, rival)
   }
 }
 
@@ -428,10 +428,10 @@ pub proof fn each_area_is_aligned(
 
   lands_as_its_track(areas, target, horizontal, vertical, room, axis, i)
   request = request_of(areas, alignment, room, axis)
-  if window_at(tracks_of(areas, axis), i) is some(window)
-      and carried_to(tracks_of(areas, axis), span_of(target, axis), request, i) is some(part) {
-    bottleneck = bottleneck_from(tracks_of(areas, axis), i + 1)
-    track_is_aligned(areas[i], axis, window, bottleneck, part, request, rival)
+  if opening_at(tracks_of(areas, axis), i) is some(opening)
+      and part_at(tracks_of(areas, axis), span_of(target, axis), request, i) is some(part) {
+    shortest = shortest_opening_from(tracks_of(areas, axis), i + 1)
+    track_is_aligned(areas[i], axis, opening, shortest, part, request, rival)
   }
 }
 
@@ -579,12 +579,12 @@ pub proof fn snaps_hide_no_edge(
 spec fn size_seen(seen: Visibility, target: Rect) -> (Int, Int)? {
   match seen {
     :hidden => none
-    :partial(part) => (Int(part.width), Int(part.height))
+    :partial(piece) => (Int(piece.width), Int(piece.height))
     :whole => (Int(target.width), Int(target.height))
   }
 }
 
-// Room never costs any of the target. As wide and as tall a part is visible with any other room in
+// Room never costs any of the target. As wide and as tall a piece is visible with any other room in
 // the areas and the request, or with none.
 pub proof fn room_hides_nothing(
   areas: [Area],

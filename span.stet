@@ -1,7 +1,7 @@
 // Numbers and intervals along one axis.
 
-// Up to here a float holds every whole number, so a layout can't have exact positions beyond it.
-// It also leaves room to add several of them in an Int.
+// Up to here a float can store every whole number, so a layout can't have exact positions beyond
+// it. An Int can still take the sum of several.
 pub const limit = 1 << 53
 
 pub type Coordinate = Int where -limit <= it <= limit
@@ -25,9 +25,9 @@ pub fn Span.overlap(self, other: Span) -> Span? {
   if low <= high { Span { low, high } } else { none }
 }
 
-// Returns the part of a target that shows in a window. A caret on the window's edge shows, but a
-// wider target that only touches the window doesn't.
-pub fn Span.part_in(self, window: Span) -> Span? {
-  part = try @overlap(window)
-  if part.size() > 0 or @size() == 0 { part } else { none }
+// Returns the piece of a span that shows within some bounds. A caret on their edge shows, but a
+// longer span that only touches them doesn't.
+pub fn Span.piece_in(self, bounds: Span) -> Span? {
+  piece = try @overlap(bounds)
+  if piece.size() > 0 or @size() == 0 { piece } else { none }
 }

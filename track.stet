@@ -2,20 +2,20 @@
 // once, for a track.
 //
 // Positions always grow rightward or downward, from low to high. Only offsets follow the direction
-// of scrolling.
+// of scrolling. README.md says what a track's opening and its part of the target are.
 import ./span { Coordinate, Length, Span }
 
 pub type Alignment = nearest | start | center | end
 
-// The gaps to leave between a target and the two edges of a window.
+// The gaps to leave between a part and the two edges of an opening.
 pub data Room { low: Length, high: Length }
 
 // How a caller wants the target placed along one axis.
 pub data Request { alignment: Alignment, room: Room, is_innermost_reversed: Bool }
 
 pub data Track {
-  position: Coordinate,  // Where the viewport is, in the content of the next track out.
-  viewport: Length,
+  position: Coordinate,  // Where the frame is, in the content of the next track out.
+  frame: Length,
   content: Length,
   offset: Coordinate,
   covered_low: Length,
@@ -26,69 +26,69 @@ pub data Track {
   room: Room,
 }
 
-pub fn Track.max_offset(self) -> Length { max(@content - @viewport, 0) }
+pub fn Track.max_offset(self) -> Length { max(@content - @frame, 0) }
 
 // Returns the closest offset that's in the scrolling range.
 pub fn Track.in_range(self, offset: Int) -> Length { offset.clamp(0, @max_offset()) }
 
-// Returns the position in the content that's at the viewport's low edge, at a given offset.
+// Returns the position in the content that's at the frame's low edge, at a given offset.
 fn Track.origin(self, offset: Coordinate) -> Int {
-  if @is_reversed { @content - @viewport - offset } else { offset }
+  if @is_reversed { @content - @frame - offset } else { offset }
 }
 
-// A part of a viewport that content can show through, measured from the viewport's low edge. It
-// always has some size, since not even a caret shows through less.
-pub data Window { low: Length, high: Length } where low < high
+// Where content can show through a frame, measured from the frame's low edge. It always has some
+// size, since not even a caret shows through less.
+pub data Opening { low: Length, high: Length } where low < high
 
-pub type WindowSize = Length where it > 0
+pub type OpeningSize = Length where it > 0
 
-pub fn Window.size(self) -> WindowSize { @high - @low }
+pub fn Opening.size(self) -> OpeningSize { @high - @low }
 
-// Returns the part of the viewport that's uncovered, and lies in a span of the outer content.
-pub fn Track.window(self, outer: Span) -> Window? {
+// Returns what's uncovered of the frame, and lies in a span of the outer content.
+pub fn Track.opening_in(self, outer: Span) -> Opening? {
   low = max(@covered_low, outer.low - @position)
-  high = min(@viewport - @covered_high, outer.high - @position)
-  if low < high { Window { low, high } } else { none }
+  high = min(@frame - @covered_high, outer.high - @position)
+  if low < high { Opening { low, high } } else { none }
 }
 
-// Returns the content that's in a window at a given offset.
-pub fn Track.content_in(self, window: Window, offset: Coordinate) -> Span {
+// Returns the content that's in an opening at a given offset.
+pub fn Track.content_in(self, opening: Opening, offset: Coordinate) -> Span {
   origin = @origin(offset)
-  Span { low: origin + window.low, high: origin + window.high }
+  Span { low: origin + opening.low, high: origin + opening.high }
 }
 
-// Returns all the content that scrolling can bring into a window. A held track only reaches what it
-// shows now, so the tracks inside it have to put the target there.
-pub fn Track.reach(self, window: Window) -> Span {
-  if @is_held { return @content_in(window, @in_range(@offset)) }
+// Returns all the content that scrolling can bring into an opening. A held track only reaches what
+// it shows now, so the tracks inside it have to put the target there.
+pub fn Track.reach(self, opening: Opening) -> Span {
+  if @is_held { return @content_in(opening, @in_range(@offset)) }
 
-  unscrolled = @content_in(window, 0)
-  scrolled = @content_in(window, @max_offset())
+  unscrolled = @content_in(opening, 0)
+  scrolled = @content_in(opening, @max_offset())
   Span { low: min(unscrolled.low, scrolled.low), high: max(unscrolled.high, scrolled.high) }
 }
 
-// Returns the part of a target that a window shows at a given offset, as a span of the outer
-// content. A caret on the window's edge takes along the unit beside it, or the outer tracks could
-// stop at that edge and show none of the window.
-pub fn Track.carry(self, window: Window, offset: Coordinate, target: Span) -> Span? {
-  shown = @content_in(window, offset)
-  part = try target.part_in(shown)
+// Returns the next track's part, which is what this one shows of its own at a given offset. A caret
+// on the opening's edge takes along the unit beside it, or the outer tracks could stop at that edge
+// and show none of the opening.
+pub fn Track.carry(self, opening: Opening, offset: Coordinate, part: Span) -> Span? {
+  shown = @content_in(opening, offset)
+  piece = try part.piece_in(shown)
   shift = @position - @origin(offset)
-  Span { low: min(part.low, shown.high - 1) + shift, high: max(part.high, shown.low + 1) + shift }
+  Span { low: min(piece.low, shown.high - 1) + shift, high: max(piece.high, shown.low + 1) + shift }
 }
 
-// Returns the offsets that line a target up with the start of a window, and with its end. They may
+// Returns the offsets that line a part up with the start of an opening, and with its end. They may
 // be out of range.
-fn Track.aligned_offsets(self, window: Window, target: Span) -> (Int, Int) {
-  unscrolled = @content_in(window, 0)
+fn Track.aligned_offsets(self, opening: Opening, part: Span) -> (Int, Int) {
+  unscrolled = @content_in(opening, 0)
   if @is_reversed {
-    (unscrolled.high - target.high, unscrolled.low - target.low)
+    (unscrolled.high - part.high, unscrolled.low - part.low)
   } else {
-    (target.low - unscrolled.low, target.high - unscrolled.high)
+    (part.low - unscrolled.low, part.high - unscrolled.high)
   }
 }
 
-// Returns the room to leave at the start of a window and at its end. Each side can have half of
+// Returns the room to leave at the start of an opening and at its end. Each side can have half of
 // what's spare, and more if the other doesn't want it. The start's half has any odd unit.
 fn Track.share_room(self, requested: Room, spare: Length) -> (Length, Length) {
   (low, high) = (max(@room.low, requested.low), max(@room.high, requested.high))
@@ -117,12 +117,12 @@ pub fn Aim.prefers(self, offset: Length, rival: Length) -> Bool {
 }
 
 // Works out where the room and the alignment want the track to be, before any snapping.
-pub fn Track.aim_for(self, window: Window, target: Span, request: Request) -> Aim {
-  (at_start, at_end) = @aligned_offsets(window, target)
-  (start_room, end_room) = @share_room(request.room, max(window.size() - target.size(), 0))
+pub fn Track.aim_for(self, opening: Opening, part: Span, request: Request) -> Aim {
+  (at_start, at_end) = @aligned_offsets(opening, part)
+  (start_room, end_room) = @share_room(request.room, max(opening.size() - part.size(), 0))
 
-  // Only one edge of a longer target can show, so every track has to go for the same one.
-  is_swapped = target.size() > window.size() and @is_reversed != request.is_innermost_reversed
+  // Only one edge of a longer part can show, so every track has to go for the same one.
+  is_swapped = part.size() > opening.size() and @is_reversed != request.is_innermost_reversed
   preferred = match request.alignment {
     :nearest => @offset
     :start => if is_swapped { at_end } else { at_start }
@@ -130,7 +130,7 @@ pub fn Track.aim_for(self, window: Window, target: Span, request: Request) -> Ai
     :end => if is_swapped { at_start } else { at_end }
   }
 
-  // A higher offset draws the target closer to the start.
+  // A higher offset draws the part closer to the start.
   Aim {
     first: @in_range(min(at_start, at_end) + end_room),
     last: @in_range(max(at_start, at_end) - start_room),
@@ -138,22 +138,22 @@ pub fn Track.aim_for(self, window: Window, target: Span, request: Request) -> Ai
   }
 }
 
-// Returns the offset to scroll to. Unless the track is held, it shows as much of the target as any
-// offset would, or else enough to fill the bottleneck, which is the shortest window outside it.
+// Returns the offset to scroll to. Unless the track is held, it shows as much of the part as any
+// offset would, or else enough to fill the shortest opening outside it.
 pub fn Track.offset_for(
   self,
-  window: Window,
-  bottleneck: WindowSize?,
-  target: Span,
+  opening: Opening,
+  shortest_opening: OpeningSize?,
+  part: Span,
   request: Request,
 ) -> Length {
   // It ends on a snap point if it heeds one that shows as much, unless nearest leaves it alone.
-  claim if not @is_held and @amount_shown(window, target, result) is some(amount) {
+  claim if not @is_held and @amount_shown(opening, part, result) is some(amount) {
     (request.alignment == :nearest and result == @in_range(@offset))
       or @snaps.any(snap => @in_range(snap) == result)
       or every snap in @snaps {
-        (@amount_shown(window, target, @in_range(snap)) else -1) < amount
-          or not @heeds(window, target, request.alignment, @in_range(snap))
+        (@amount_shown(opening, part, @in_range(snap)) else -1) < amount
+          or not @heeds(opening, part, request.alignment, @in_range(snap))
       }
   }
 
@@ -161,9 +161,9 @@ pub fn Track.offset_for(
   if @is_held { return current }
 
   alignment = request.alignment
-  (at_start, at_end) = @aligned_offsets(window, target)
+  (at_start, at_end) = @aligned_offsets(opening, part)
 
-  // Between those two, either the window holds the target or the target fills the window. So the
+  // Between those two, either the opening contains the part or the part fills the opening. So the
   // offsets from first to last are the ones that show the most.
   first = @in_range(min(at_start, at_end))
   last = @in_range(max(at_start, at_end))
@@ -172,38 +172,38 @@ pub fn Track.offset_for(
     if first <= current <= last { return current }
 
     // Showing more here would show no more on the screen, and would lose the reader's place.
-    if bottleneck is some(enough)
-        and target.overlap(@content_in(window, current)) is some(shown)
+    if shortest_opening is some(enough)
+        and part.overlap(@content_in(opening, current)) is some(shown)
         and shown.size() >= enough {
       return current
     }
   }
 
-  aim = @aim_for(window, target, request)
+  aim = @aim_for(opening, part, request)
   unsnapped = aim.preferred.clamp(aim.first, aim.last)
-  if alignment == :nearest or target.size() <= window.size() {
+  if alignment == :nearest or part.size() <= opening.size() {
     return @best_snap(aim, first, last) else unsnapped
   }
 
-  // Many offsets fill the window with a longer target, and most hide the place that was asked for.
+  // Many offsets fill the opening with a longer part, and most hide the place that was asked for.
   if alignment != :center { return unsnapped }
 
-  // The target's middle stays in the window for half a window either side of the exact center.
-  lowest = (at_start + at_end - window.size()).ceil_div(2)
-  highest = (at_start + at_end + window.size()).floor_div(2)
+  // The part's middle stays in the opening for half an opening either side of the exact center.
+  lowest = (at_start + at_end - opening.size()).ceil_div(2)
+  highest = (at_start + at_end + opening.size()).floor_div(2)
   @best_snap(aim, max(first, lowest), min(last, highest)) else unsnapped
 }
 
-spec fn Track.amount_shown(self, window: Window, target: Span, offset: Length) -> Int? {
-  (try target.part_in(@content_in(window, offset))).size()
+spec fn Track.amount_shown(self, opening: Opening, part: Span, offset: Length) -> Int? {
+  (try part.piece_in(@content_in(opening, offset))).size()
 }
 
-// Says whether a snap point at an offset counts, which it always does if the target fits.
-spec fn Track.heeds(self, window: Window, target: Span, alignment: Alignment, at: Length) -> Bool {
-  shown = @content_in(window, at)
-  target.size() <= window.size()
+// Says whether a snap point at an offset counts, which it always does if the part fits.
+spec fn Track.heeds(self, opening: Opening, part: Span, alignment: Alignment, at: Length) -> Bool {
+  shown = @content_in(opening, at)
+  part.size() <= opening.size()
     or alignment == :nearest
-    or (alignment == :center and 2 * shown.low <= target.low + target.high <= 2 * shown.high)
+    or (alignment == :center and 2 * shown.low <= part.low + part.high <= 2 * shown.high)
 }
 
 // Returns the snap point from first to last that best meets an aim. A snap point that's out of

@@ -25,7 +25,7 @@ const page = Area {
 fn describe(seen: Visibility) -> Text {
   match seen {
     :hidden => "hidden"
-    :partial(part) => "cut to {part.width} by {part.height}"
+    :partial(piece) => "cut to {piece.width} by {piece.height}"
     :whole => "fully visible"
   }
 }

@@ -26,36 +26,29 @@ proof fn reach_ignores_offsets(tracks: [Track], other: [Track], i: Int) {
   decreases tracks.size - i
 
   claim reach_from(other, i) == reach_from(tracks, i)
-  claim bottleneck_from(other, i) == bottleneck_from(tracks, i)
+  claim shortest_opening_from(other, i) == shortest_opening_from(tracks, i)
 
   if i < tracks.size { reach_ignores_offsets(tracks, other, i + 1) }
 }
 
-proof fn step_settles(
-  track: Track,
-  moved: Track,
-  outlook: Outlook,
-  carried: Span?,
-  request: Request,
-) {
-  require moved == Track { ..track, offset: step_outward(track, outlook, carried, request).offset }
+proof fn step_settles(track: Track, moved: Track, outlook: Outlook, part: Span?, request: Request) {
+  require moved == Track { ..track, offset: step_outward(track, outlook, part, request).offset }
 
-  claim step_outward(moved, outlook, carried, request)
-    == step_outward(track, outlook, carried, request)
+  claim step_outward(moved, outlook, part, request) == step_outward(track, outlook, part, request)
 }
 
-// A second pass gives each track the same window and the same part of the target as the first.
+// A second pass gives each track the same opening and the same part of the target as the first.
 pub proof fn settles(tracks: [Track], scrolled: [Track], target: Span, request: Request, i: Int) {
   require is_scrolled(tracks, scrolled, target, request) and 0 <= i < tracks.size
   decreases i
 
   claim offset_at(scrolled, target, request, i) == offset_at(tracks, target, request, i)
-  claim carried_to(scrolled, target, request, i + 1) == carried_to(tracks, target, request, i + 1)
+  claim part_at(scrolled, target, request, i + 1) == part_at(tracks, target, request, i + 1)
 
   if i > 0 { settles(tracks, scrolled, target, request, i - 1) }
   reach_ignores_offsets(tracks, scrolled, i + 1)
-  carried = carried_to(tracks, target, request, i)
-  step_settles(tracks[i], scrolled[i], outlook_at(tracks, i), carried, request)
+  part = part_at(tracks, target, request, i)
+  step_settles(tracks[i], scrolled[i], outlook_at(tracks, i), part, request)
 }
 
 pub spec fn are_in_range(tracks: [Track]) -> Bool {
@@ -66,19 +59,19 @@ pub spec fn contains(outer: Span?, inner: Span?) -> Bool {
   outer is some(a) and inner is some(b) and a.low <= b.low and b.high <= a.high
 }
 
-// Says that a window shows at least `size` of a part of the target.
-pub spec fn shows(window: Span?, part: Span?, size: Int) -> Bool {
-  window is some(a) and part is some(b) and b.part_in(a) is some(shown) and shown.size() >= size
+// Says that some bounds show at least `size` of a part.
+pub spec fn shows(bounds: Span?, part: Span?, size: Int) -> Bool {
+  bounds is some(a) and part is some(b) and b.piece_in(a) is some(shown) and shown.size() >= size
 }
 
-// Whatever some offsets in range can show is within reach, and fits through the bottleneck.
+// Whatever some offsets in range can show is within reach, and fits through the shortest opening.
 pub proof fn seen_is_reachable(tracks: [Track], other: [Track], i: Int) {
   require is_same_layout(tracks, other) and are_in_range(other) and 0 <= i <= tracks.size
   require seen_from(other, i) is not none
   decreases tracks.size - i
 
   claim contains(reach_from(tracks, i), seen_from(other, i))
-  claim if bottleneck_from(tracks, i) is some(most) and seen_from(other, i) is some(seen) {
+  claim if shortest_opening_from(tracks, i) is some(most) and seen_from(other, i) is some(seen) {
     seen.size() <= most
   }
 
@@ -88,7 +81,7 @@ pub proof fn seen_is_reachable(tracks: [Track], other: [Track], i: Int) {
 // If what arrives at track i is all in view, then nearest mode moves nothing from there outward.
 pub proof fn stays(tracks: [Track], target: Span, request: Request, i: Int) {
   require request.alignment == :nearest and are_in_range(tracks) and 0 <= i <= tracks.size
-  require contains(seen_from(tracks, i), carried_to(tracks, target, request, i))
+  require contains(seen_from(tracks, i), part_at(tracks, target, request, i))
   decreases tracks.size - i
 
   claim every j in i..tracks.size { offset_at(tracks, target, request, j) == tracks[j].offset }
@@ -96,33 +89,33 @@ pub proof fn stays(tracks: [Track], target: Span, request: Request, i: Int) {
   if i < tracks.size {
     seen_is_reachable(tracks, tracks, i + 1)
 
-    // What is seen is within reach, so this track already has the target in its window.
+    // What is seen is within reach, so this track already has the target in its opening.
     prove offset_at(tracks, target, request, i) == tracks[i].offset
     stays(tracks, target, request, i + 1)
   }
 }
 
-// Says that `size` of a part is within the reach of track i, and fits through every window from
+// Says that `size` of a part is within the reach of track i, and fits through every opening from
 // there outward.
 pub spec fn could_show(tracks: [Track], part: Span?, size: Int, i: Int) -> Bool {
   shows(reach_from(tracks, i), part, size)
-    and if bottleneck_from(tracks, i) is some(most) { size <= most } else { true }
+    and if shortest_opening_from(tracks, i) is some(most) { size <= most } else { true }
 }
 
 proof fn step_keeps_size(
   track: Track,
-  window: Window,
-  bottleneck: WindowSize?,
+  opening: Opening,
+  shortest_opening: OpeningSize?,
   part: Span,
   request: Request,
   size: Int,
 ) {
-  require shows(track.reach(window), part, size)
-  require size <= narrowed(bottleneck, window)
+  require shows(track.reach(opening), part, size)
+  require size <= shortest_with(shortest_opening, opening)
 
-  spec offset = track.offset_for(window, bottleneck, part, request)
+  spec offset = track.offset_for(opening, shortest_opening, part, request)
 
-  claim shows(track.content_in(window, offset), part, size)
+  claim shows(track.content_in(opening, offset), part, size)
 }
 
 // If `size` of what arrives at a track could be shown, then the offsets that `scroll` picks show
@@ -135,22 +128,22 @@ pub proof fn keeps_size(
   size: Int,
   i: Int,
 ) {
-  spec carried = carried_to(tracks, target, request, i)
+  spec part = part_at(tracks, target, request, i)
 
   require is_scrolled(tracks, scrolled, target, request) and 0 <= i <= tracks.size
-  require could_show(tracks, carried, size, i)
+  require could_show(tracks, part, size, i)
   decreases tracks.size - i
 
-  claim shows(seen_from(scrolled, i), carried, size)
+  claim shows(seen_from(scrolled, i), part, size)
 
   if i < tracks.size {
-    prove window_at(tracks, i) is some(window) and window.high - window.low >= size
-    if window_at(tracks, i) is some(window) and carried is some(part) {
-      step_keeps_size(tracks[i], window, bottleneck_from(tracks, i + 1), part, request, size)
+    prove opening_at(tracks, i) is some(opening) and opening.high - opening.low >= size
+    if opening_at(tracks, i) is some(opening) and part is some(span) {
+      step_keeps_size(tracks[i], opening, shortest_opening_from(tracks, i + 1), span, request, size)
     }
 
-    prove carried_to(tracks, target, request, i + 1) is some(part) and part.size() >= size
-    prove contains(reach_from(tracks, i + 1), carried_to(tracks, target, request, i + 1))
+    prove part_at(tracks, target, request, i + 1) is some(next) and next.size() >= size
+    prove contains(reach_from(tracks, i + 1), part_at(tracks, target, request, i + 1))
     keeps_size(tracks, scrolled, target, request, size, i + 1)
   }
 }
@@ -165,13 +158,13 @@ pub proof fn keeps_place(
   size: Int,
   i: Int,
 ) {
-  spec carried = carried_to(tracks, target, request, i)
+  spec part = part_at(tracks, target, request, i)
 
   require request.alignment == :nearest and size > 0 and 0 <= i <= tracks.size
   require is_same_layout(tracks, resting) and are_in_range(resting)
   require every j in 0..tracks.size { resting[j].offset == tracks[j].in_range(tracks[j].offset) }
-  require shows(seen_from(resting, i), carried, size)
-  require not could_show(tracks, carried, size + 1, i)
+  require shows(seen_from(resting, i), part, size)
+  require not could_show(tracks, part, size + 1, i)
   decreases tracks.size - i
 
   claim every j in i..tracks.size { offset_at(tracks, target, request, j) == resting[j].offset }
@@ -193,20 +186,20 @@ pub proof fn shows_the_most(
   require is_scrolled(tracks, scrolled, target, request)
   require is_same_layout(tracks, other) and are_in_range(other)
 
-  claim if visible_part(other, target) is some(rival) {
-    visible_part(scrolled, target) is some(part) and part.size() >= rival.size()
+  claim if visible_piece(other, target) is some(rival) {
+    visible_piece(scrolled, target) is some(piece) and piece.size() >= rival.size()
   }
 
-  if visible_part(other, target) is some(rival) {
+  if visible_piece(other, target) is some(rival) {
     seen_is_reachable(tracks, other, 0)
     keeps_size(tracks, scrolled, target, request, rival.size(), 0)
   }
 }
 
-// Says that a window shows the unit of a part that start or end asks for.
-pub spec fn shows_edge(window: Span?, part: Span?, request: Request) -> Bool {
+// Says that some bounds show the unit of a part that start or end asks for.
+pub spec fn shows_edge(bounds: Span?, part: Span?, request: Request) -> Bool {
   is_high = (request.alignment == :start) == request.is_innermost_reversed
-  window is some(a)
+  bounds is some(a)
     and part is some(b)
     and b.size() > 0
     and if is_high { a.low < b.high <= a.high } else { a.low <= b.low < a.high }
@@ -221,18 +214,18 @@ pub proof fn keeps_edge(
   request: Request,
   i: Int,
 ) {
-  spec carried = carried_to(tracks, target, request, i)
+  spec part = part_at(tracks, target, request, i)
 
   require is_scrolled(tracks, scrolled, target, request) and 0 <= i <= tracks.size
   require request.alignment is :start | :end
-  require shows_edge(reach_from(tracks, i), carried, request)
+  require shows_edge(reach_from(tracks, i), part, request)
   decreases tracks.size - i
 
-  claim shows_edge(seen_from(scrolled, i), carried, request)
+  claim shows_edge(seen_from(scrolled, i), part, request)
 
   if i < tracks.size {
-    prove window_at(tracks, i) is some(window)
-      and shows_edge(tracks[i].content_in(window, scrolled[i].offset), carried, request)
+    prove opening_at(tracks, i) is some(opening)
+      and shows_edge(tracks[i].content_in(opening, scrolled[i].offset), part, request)
     keeps_edge(tracks, scrolled, target, request, i + 1)
   }
 }
@@ -248,7 +241,7 @@ proof fn reach_ignores_snaps(tracks: [Track], other: [Track], i: Int) {
   decreases tracks.size - i
 
   claim reach_from(other, i) == reach_from(tracks, i)
-  claim bottleneck_from(other, i) == bottleneck_from(tracks, i)
+  claim shortest_opening_from(other, i) == shortest_opening_from(tracks, i)
 
   if i < tracks.size { reach_ignores_snaps(tracks, other, i + 1) }
 }
@@ -256,7 +249,7 @@ proof fn reach_ignores_snaps(tracks: [Track], other: [Track], i: Int) {
 // How much of a part is cut off at its low end and at its high end. It's none if nothing shows.
 pub spec fn cut_off(seen: Span?, part: Span?) -> (Int, Int)? {
   whole = try part
-  shown = try whole.part_in(try seen)
+  shown = try whole.piece_in(try seen)
   (shown.low - whole.low, whole.high - shown.high)
 }
 
@@ -273,41 +266,41 @@ pub spec fn are_alike(reach: Span?, part: Span?, other: Span?) -> Bool {
 proof fn step_cuts_alike(
   track: Track,
   other: Track,
-  window: Window,
-  bottleneck: WindowSize?,
+  opening: Opening,
+  shortest_opening: OpeningSize?,
   part: Span,
   other_part: Span,
   request: Request,
 ) {
   require other == Track { ..track, snaps: other.snaps } and request.alignment is :start | :end
-  require are_alike(track.reach(window), part, other_part)
+  require are_alike(track.reach(opening), part, other_part)
 
-  spec offset = track.offset_for(window, bottleneck, part, request)
-  spec other_offset = other.offset_for(window, bottleneck, other_part, request)
+  spec offset = track.offset_for(opening, shortest_opening, part, request)
+  spec other_offset = other.offset_for(opening, shortest_opening, other_part, request)
 
-  claim cut_off(track.content_in(window, offset), part)
-    == cut_off(other.content_in(window, other_offset), other_part)
+  claim cut_off(track.content_in(opening, offset), part)
+    == cut_off(other.content_in(opening, other_offset), other_part)
 }
 
 // What's cut off from track i outward is what that track cuts off, and then what the others do.
 proof fn cuts_add_up(tracks: [Track], scrolled: [Track], target: Span, request: Request, i: Int) {
-  spec carried = carried_to(tracks, target, request, i)
-  spec next = carried_to(tracks, target, request, i + 1)
+  spec part = part_at(tracks, target, request, i)
+  spec next_part = part_at(tracks, target, request, i + 1)
 
   require is_scrolled(tracks, scrolled, target, request) and 0 <= i < tracks.size
-  require are_in_range(scrolled) and carried is some(part) and part.size() > 0
+  require are_in_range(scrolled) and part is some(span) and span.size() > 0
 
-  claim if window_at(tracks, i) is some(window)
-      and cut_off(tracks[i].content_in(window, scrolled[i].offset), carried) is some(here) {
-    next is some(shown)
-      and carried is some(whole)
+  claim if opening_at(tracks, i) is some(opening)
+      and cut_off(tracks[i].content_in(opening, scrolled[i].offset), part) is some(here) {
+    next_part is some(shown)
+      and part is some(whole)
       and shown.size() == whole.size() - here.0 - here.1
       and shown.size() > 0
-      and contains(reach_from(tracks, i + 1), next)
-      and cut_off(seen_from(scrolled, i), carried)
-        == cut_off(seen_from(scrolled, i + 1), next).map(it => (here.0 + it.0, here.1 + it.1))
+      and contains(reach_from(tracks, i + 1), next_part)
+      and cut_off(seen_from(scrolled, i), part)
+        == cut_off(seen_from(scrolled, i + 1), next_part).map(it => (here.0 + it.0, here.1 + it.1))
   } else {
-    cut_off(seen_from(scrolled, i), carried) is none
+    cut_off(seen_from(scrolled, i), part) is none
   }
 
   if seen_from(scrolled, i + 1) is not none { seen_is_reachable(tracks, scrolled, i + 1) }
@@ -323,26 +316,34 @@ pub proof fn shows_alike(
   request: Request,
   i: Int,
 ) {
-  spec carried = carried_to(tracks, target, request, i)
-  spec other_carried = carried_to(other, target, request, i)
+  spec part = part_at(tracks, target, request, i)
+  spec other_part = part_at(other, target, request, i)
 
   require is_resnapped(tracks, other)
     and request.alignment is :start | :end
     and 0 <= i <= tracks.size
   require is_scrolled(tracks, scrolled, target, request) and are_in_range(scrolled)
   require is_scrolled(other, moved, target, request) and are_in_range(moved)
-  require are_alike(reach_from(tracks, i), carried, other_carried)
+  require are_alike(reach_from(tracks, i), part, other_part)
   decreases tracks.size - i
 
-  claim cut_off(seen_from(scrolled, i), carried) == cut_off(seen_from(moved, i), other_carried)
+  claim cut_off(seen_from(scrolled, i), part) == cut_off(seen_from(moved, i), other_part)
 
   if i < tracks.size {
     reach_ignores_snaps(tracks, other, i + 1)
     cuts_add_up(tracks, scrolled, target, request, i)
     cuts_add_up(other, moved, target, request, i)
-    if window_at(tracks, i) is some(window) and carried is some(a) and other_carried is some(b) {
-      step_cuts_alike(tracks[i], other[i], window, bottleneck_from(tracks, i + 1), a, b, request)
-      if cut_off(tracks[i].content_in(window, scrolled[i].offset), a) is not none {
+    if opening_at(tracks, i) is some(opening) and part is some(a) and other_part is some(b) {
+      step_cuts_alike(
+        tracks[i],
+        other[i],
+        opening,
+        shortest_opening_from(tracks, i + 1),
+        a,
+        b,
+        request,
+      )
+      if cut_off(tracks[i].content_in(opening, scrolled[i].offset), a) is not none {
         shows_alike(tracks, scrolled, other, moved, target, request, i + 1)
       }
     }

@@ -21,9 +21,15 @@ spec fn request_of(areas: [Area], alignment: Alignment, room: Insets, axis: Axis
 }
 
 // The units that show, of a stretch that's in view.
-spec fn clear_units(areas: [Area], offsets: [Point], axis: Axis, i: Int, part: Stretch) -> Stretch {
-  before = part.units(:before)
-  if is_clear(areas, offsets, axis, i, before) { before } else { part.units(:after) }
+spec fn clear_units(
+  areas: [Area],
+  offsets: [Point],
+  axis: Axis,
+  i: Int,
+  stretch: Stretch,
+) -> Stretch {
+  before = stretch.units(:before)
+  if is_clear(areas, offsets, axis, i, before) { before } else { stretch.units(:after) }
 }
 
 // Says that some tracks are one axis of the areas, at the given offsets.
@@ -40,19 +46,20 @@ proof fn clear_is_seen(
   axis: Axis,
   tracks: [Track],
   i: Int,
-  part: Stretch,
+  stretch: Stretch,
 ) {
   require are_placed(areas, offsets, axis, tracks) and 0 <= i <= areas.size
-  require part.low < part.high and holds(span.everywhere, part.low, part.high - part.low)
+  require stretch.low < stretch.high
+    and span_contains(span.everywhere, stretch.low, stretch.high - stretch.low)
   decreases areas.size - i
 
-  claim is_clear(areas, offsets, axis, i, part)
-    == holds(seen_from(tracks, i), part.low, part.high - part.low)
+  claim is_clear(areas, offsets, axis, i, stretch)
+    == span_contains(seen_from(tracks, i), stretch.low, stretch.high - stretch.low)
 
   if i < areas.size {
     line = line_of(areas[i], axis)
-    drawn = part.moved(line.shift(along(offsets[i], axis)))
-    if line.uncovered.holds(drawn) {
+    drawn = stretch.moved(line.shift(along(offsets[i], axis)))
+    if line.uncovered.contains(drawn) {
       clear_is_seen(areas, offsets, axis, tracks, i + 1, drawn.moved(line.position))
     }
   }
@@ -64,54 +71,55 @@ proof fn length_is_seen(
   axis: Axis,
   tracks: [Track],
   i: Int,
-  part: Stretch,
+  stretch: Stretch,
 ) {
   require are_placed(areas, offsets, axis, tracks) and 0 <= i <= areas.size
-  require part.low <= part.high and holds(span.everywhere, part.low, part.high - part.low)
+  require stretch.low <= stretch.high
+    and span_contains(span.everywhere, stretch.low, stretch.high - stretch.low)
   decreases areas.size - i
 
-  claim length_in_view(areas, offsets, axis, i, part)
+  claim length_in_view(areas, offsets, axis, i, stretch)
     == if seen_from(tracks, i) is some(seen) {
-      max(part.overlap(Stretch { low: seen.low, high: seen.high }), 0)
+      max(stretch.overlap(Stretch { low: seen.low, high: seen.high }), 0)
     } else {
       0
     }
 
   if i < areas.size {
     line = line_of(areas[i], axis)
-    if part.moved(line.shift(along(offsets[i], axis))).cut_to(line.uncovered) is some(drawn) {
+    if stretch.moved(line.shift(along(offsets[i], axis))).cut_to(line.uncovered) is some(drawn) {
       length_is_seen(areas, offsets, axis, tracks, i + 1, drawn.moved(line.position))
     }
   }
 }
 
-spec fn is_same_window(opening: Stretch?, window: Window?) -> Bool {
-  opening == window.map(it => Stretch { low: it.low, high: it.high })
+spec fn is_same_opening(stretch: Stretch?, opening: Opening?) -> Bool {
+  stretch == opening.map(it => Stretch { low: it.low, high: it.high })
 }
 
-spec fn is_same_span(part: Stretch?, carried: Span?) -> Bool {
-  part == carried.map(it => Stretch { low: it.low, high: it.high })
+spec fn is_same_span(stretch: Stretch?, span: Span?) -> Bool {
+  stretch == span.map(it => Stretch { low: it.low, high: it.high })
 }
 
-proof fn opening_is_window(areas: [Area], axis: Axis, i: Int) {
+proof fn openings_agree(areas: [Area], axis: Axis, i: Int) {
   require 0 <= i < areas.size
   decreases areas.size - i
 
-  claim is_same_window(opening_of(areas, axis, i), window_at(tracks_of(areas, axis), i))
+  claim is_same_opening(opening_of(areas, axis, i), opening_at(tracks_of(areas, axis), i))
 
-  if i + 1 < areas.size { opening_is_window(areas, axis, i + 1) }
+  if i + 1 < areas.size { openings_agree(areas, axis, i + 1) }
 }
 
-proof fn shortest_is_bottleneck(areas: [Area], axis: Axis, i: Int) {
+proof fn shortest_openings_agree(areas: [Area], axis: Axis, i: Int) {
   require 0 <= i <= areas.size
   decreases areas.size - i
 
   claim shortest_opening(areas, axis, i)
-    == bottleneck_from(tracks_of(areas, axis), i).map(it => Int(it))
+    == shortest_opening_from(tracks_of(areas, axis), i).map(it => Int(it))
 
   if i < areas.size {
-    opening_is_window(areas, axis, i)
-    shortest_is_bottleneck(areas, axis, i + 1)
+    openings_agree(areas, axis, i)
+    shortest_openings_agree(areas, axis, i + 1)
   }
 }
 
@@ -128,7 +136,7 @@ spec fn are_picked(
   }
 }
 
-proof fn part_is_carried(
+proof fn parts_agree(
   areas: [Area],
   offsets: [Point],
   axis: Axis,
@@ -136,16 +144,16 @@ proof fn part_is_carried(
   request: Request,
   i: Int,
 ) {
-  spec carried = carried_to(tracks_of(areas, axis), span_of(target, axis), request, i)
+  spec part = part_at(tracks_of(areas, axis), span_of(target, axis), request, i)
 
   require are_picked(areas, offsets, axis, target, request) and 0 <= i < areas.size
   decreases i
 
-  claim is_same_span(part_in(areas, offsets, axis, stretch_of(target, axis), i), carried)
+  claim is_same_span(part_of(areas, offsets, axis, stretch_of(target, axis), i), part)
 
   if i > 0 {
-    part_is_carried(areas, offsets, axis, target, request, i - 1)
-    opening_is_window(areas, axis, i - 1)
+    parts_agree(areas, offsets, axis, target, request, i - 1)
+    openings_agree(areas, axis, i - 1)
   }
 }
 
@@ -153,19 +161,19 @@ proof fn part_is_carried(
 spec fn view_from(
   area: Area,
   axis: Axis,
-  window: Window,
-  bottleneck: WindowSize?,
+  opening: Opening,
+  shortest: OpeningSize?,
   part: Span,
   request: Request,
 ) -> View {
   own = track_of(area, axis).room
   View {
     line: line_of(area, axis),
-    opening: Stretch { low: window.low, high: window.high },
+    opening: Stretch { low: opening.low, high: opening.high },
     part: Stretch { low: part.low, high: part.high },
     room: Gaps { low: max(own.low, request.room.low), high: max(own.high, request.room.high) },
     is_innermost_reversed: request.is_innermost_reversed,
-    shortest_outer_opening: bottleneck.map(it => Int(it)),
+    shortest_outer_opening: shortest.map(it => Int(it)),
   }
 }
 
@@ -184,22 +192,22 @@ proof fn lands_as_its_track(
   spec offsets = scroll_into_view(areas, target, horizontal, vertical, room).offsets
   spec request = request_of(areas, if axis == :x { horizontal } else { vertical }, room, axis)
   spec tracks = tracks_of(areas, axis)
-  spec bottleneck = bottleneck_from(tracks, i + 1)
+  spec shortest = shortest_opening_from(tracks, i + 1)
 
-  claim if window_at(tracks, i) is some(window)
-      and carried_to(tracks, span_of(target, axis), request, i) is some(part) {
+  claim if opening_at(tracks, i) is some(opening)
+      and part_at(tracks, span_of(target, axis), request, i) is some(part) {
     view_of(areas, offsets, axis, target, room, i)
-        == view_from(areas[i], axis, window, bottleneck, part, request)
+        == view_from(areas[i], axis, opening, shortest, part, request)
       and along(offsets[i], axis)
-        == track_of(areas[i], axis).offset_for(window, bottleneck, part, request)
+        == track_of(areas[i], axis).offset_for(opening, shortest, part, request)
   } else {
     view_of(areas, offsets, axis, target, room, i) is none
       and along(offsets[i], axis) == line_of(areas[i], axis).current()
   }
 
-  opening_is_window(areas, axis, i)
-  shortest_is_bottleneck(areas, axis, i + 1)
-  part_is_carried(areas, offsets, axis, target, request, i)
+  openings_agree(areas, axis, i)
+  shortest_openings_agree(areas, axis, i + 1)
+  parts_agree(areas, offsets, axis, target, request, i)
 }
 
 proof fn snaps_alike(area: Area, axis: Axis, offset: Int) {
@@ -212,15 +220,15 @@ proof fn snaps_alike(area: Area, axis: Axis, offset: Int) {
 proof fn track_snaps(
   area: Area,
   axis: Axis,
-  window: Window,
-  bottleneck: WindowSize?,
+  opening: Opening,
+  shortest: OpeningSize?,
   part: Span,
   request: Request,
   snap: Int,
 ) {
   spec alignment = request.alignment
-  spec view = view_from(area, axis, window, bottleneck, part, request)
-  spec landed = track_of(area, axis).offset_for(window, bottleneck, part, request)
+  spec view = view_from(area, axis, opening, shortest, part, request)
+  spec landed = track_of(area, axis).offset_for(opening, shortest, part, request)
 
   require view.line.snaps_at(snap) and view.line.allows(snap)
 
@@ -235,15 +243,15 @@ proof fn track_snaps(
 proof fn aim_measures_alike(
   area: Area,
   axis: Axis,
-  window: Window,
-  bottleneck: WindowSize?,
+  opening: Opening,
+  shortest: OpeningSize?,
   part: Span,
   request: Request,
   offset: Length,
 ) {
   spec alignment = request.alignment
-  spec view = view_from(area, axis, window, bottleneck, part, request)
-  spec aim = track_of(area, axis).aim_for(window, part, request)
+  spec view = view_from(area, axis, opening, shortest, part, request)
+  spec aim = track_of(area, axis).aim_for(opening, part, request)
 
   require not view.line.is_held and view.line.allows(offset)
 
@@ -257,16 +265,16 @@ proof fn aim_measures_alike(
 proof fn track_meets_its_aim(
   area: Area,
   axis: Axis,
-  window: Window,
-  bottleneck: WindowSize?,
+  opening: Opening,
+  shortest: OpeningSize?,
   part: Span,
   request: Request,
   rival: Length,
 ) {
   spec alignment = request.alignment
-  spec view = view_from(area, axis, window, bottleneck, part, request)
-  spec aim = track_of(area, axis).aim_for(window, part, request)
-  spec landed = track_of(area, axis).offset_for(window, bottleneck, part, request)
+  spec view = view_from(area, axis, opening, shortest, part, request)
+  spec aim = track_of(area, axis).aim_for(opening, part, request)
+  spec landed = track_of(area, axis).offset_for(opening, shortest, part, request)
 
   require not view.line.is_held and view.line.allows(rival)
 
@@ -284,15 +292,15 @@ proof fn track_meets_its_aim(
 proof fn track_is_aligned(
   area: Area,
   axis: Axis,
-  window: Window,
-  bottleneck: WindowSize?,
+  opening: Opening,
+  shortest: OpeningSize?,
   part: Span,
   request: Request,
   rival: Int,
 ) {
   spec alignment = request.alignment
-  spec view = view_from(area, axis, window, bottleneck, part, request)
-  spec landed = track_of(area, axis).offset_for(window, bottleneck, part, request)
+  spec view = view_from(area, axis, opening, shortest, part, request)
+  spec landed = track_of(area, axis).offset_for(opening, shortest, part, request)
 
   require view.line.allows(rival)
 
@@ -315,23 +323,23 @@ proof fn track_is_aligned(
   }
 
   if not view.line.is_held {
-    track_meets_its_aim(area, axis, window, bottleneck, part, request, rival)
-    aim_measures_alike(area, axis, window, bottleneck, part, request, landed)
-    aim_measures_alike(area, axis, window, bottleneck, part, request, rival)
+    track_meets_its_aim(area, axis, opening, shortest, part, request, rival)
+    aim_measures_alike(area, axis, opening, shortest, part, request, landed)
+    aim_measures_alike(area, axis, opening, shortest, part, request, rival)
     snaps_alike(area, axis, landed)
   }
 }
 
 // An opening leaves out nothing that some allowed offsets would show.
-proof fn clear_is_in_opening(areas: [Area], other: [Point], axis: Axis, i: Int, part: Stretch) {
+proof fn clear_is_in_opening(areas: [Area], other: [Point], axis: Axis, i: Int, stretch: Stretch) {
   require 0 <= i < areas.size and are_allowed(areas, other, axis)
-  require part.low < part.high and is_clear(areas, other, axis, i, part)
+  require stretch.low < stretch.high and is_clear(areas, other, axis, i, stretch)
   decreases areas.size - i
 
   spec line = line_of(areas[i], axis)
-  spec drawn = part.moved(line.shift(along(other[i], axis)))
+  spec drawn = stretch.moved(line.shift(along(other[i], axis)))
 
-  claim opening_of(areas, axis, i) is some(opening) and opening.holds(drawn)
+  claim opening_of(areas, axis, i) is some(opening) and opening.contains(drawn)
 
   if i + 1 < areas.size {
     clear_is_in_opening(areas, other, axis, i + 1, drawn.moved(line.position))
@@ -359,12 +367,12 @@ proof fn other_shows_the_part(
 
   if i > 0 {
     other_shows_the_part(areas, offsets, other, axis, target, room, i - 1)
-    if part_in(areas, offsets, axis, stretch_of(target, axis), i - 1) is some(inner) {
+    if part_of(areas, offsets, axis, stretch_of(target, axis), i - 1) is some(inner) {
       clear_is_in_opening(areas, other, axis, i - 1, clear_units(areas, other, axis, i - 1, inner))
     }
   }
 
-  if part_in(areas, offsets, axis, stretch_of(target, axis), i) is some(part) {
+  if part_of(areas, offsets, axis, stretch_of(target, axis), i) is some(part) {
     clear_is_in_opening(areas, other, axis, i, clear_units(areas, other, axis, i, part))
   }
 }
@@ -387,8 +395,8 @@ proof fn room_is_no_cover(areas: [Area], other: [Area], target: Rect) {
   seen_ignores_room(areas, other, :y, 0)
 }
 
-// The rules that use `also_shows_all` would say nothing if it never held, and generated layouts
-// seldom meet it. Here it holds of a page's snap point, with a panel that stays at 200.
+// The rules that use `also_shows_all` would say nothing if it were never true, and generated
+// layouts seldom meet it. Here it's true of a page's snap point, with a panel that stays at 200.
 pub proof fn another_way_can_exist() {
   spec content = intoview.Extent { width: 100, height: 1000 }
   spec panel = Area { frame: Rect { y: 600, width: 100, height: 50 }, content }
