@@ -2,7 +2,7 @@
 part proofs/chain
 
 import ./span { Length, Span, everywhere }
-import ./track { Opening, OpeningSize, Request, Track }
+import ./track { Context, Opening, OpeningSize, Request, Track }
 
 // Returns the piece of the target that shows through every track, at the offsets that they have.
 // Nothing scrolls here, so each opening is only as much as the outer tracks show now.
@@ -26,14 +26,14 @@ pub fn scroll(tracks: [Track], target: Span, request: Request) -> List<Length> {
   claim every i in 0..tracks.size { result[i] <= tracks[i].max_offset() }
   claim every i in 0..tracks.size { result[i] == offset_at(tracks, target, request, i) }
 
-  outlooks = outlooks_of(tracks)
+  contexts = contexts_of(tracks)
   var offsets = List<Length>(), part: Span? = target
   for i, track in tracks {
     invariant every j in 0..i { offsets[j] <= tracks[j].max_offset() }
     invariant every j in 0..i { offsets[j] == offset_at(tracks, target, request, j) }
     invariant part == part_at(tracks, target, request, i)
 
-    step = step_outward(track, outlooks[i], part, request)
+    step = step_outward(track, contexts[i], part, request)
     offsets.push(step.offset)
     part = step.next_part
   }
@@ -41,44 +41,41 @@ pub fn scroll(tracks: [Track], target: Span, request: Request) -> List<Length> {
   offsets
 }
 
-// What the tracks outside one could show of it.
-data Outlook {
-  // It's only as much of the frame as they could scroll into view. Aiming for the whole frame could
-  // leave the target where they can't follow.
-  opening: Opening? = none,
-  // The size of the shortest of their own openings.
-  shortest_opening: OpeningSize? = none,
-}
-
-fn outlooks_of(tracks: [Track]) -> List<Outlook> {
+// Returns each track's context, or none for a track that has no opening. It works inward, since an
+// opening depends on what the outer tracks can reach.
+fn contexts_of(tracks: [Track]) -> List<Context?> {
   claim result.size == tracks.size
-  claim every i in 0..tracks.size { result[i] == outlook_at(tracks, i) }
+  claim every i in 0..tracks.size { result[i] == context_at(tracks, i) }
 
-  var outlooks = List.filled(tracks.size, Outlook {})
-  var reach: Span? = everywhere, shortest_opening: OpeningSize? = none
+  is_innermost_reversed = tracks.first()?.is_reversed else false
+  var contexts = List<Context?>.filled(tracks.size, none)
+  var reach: Span? = everywhere, shortest: OpeningSize? = none
   for i, track in reverse tracks {
-    invariant outlooks.size == tracks.size and reach == reach_from(tracks, i)
-    invariant shortest_opening == shortest_opening_from(tracks, i)
+    invariant contexts.size == tracks.size and reach == reach_from(tracks, i)
+    invariant shortest == shortest_opening_from(tracks, i)
 
     opening = if reach is some(outer) { track.opening_in(outer) } else { none }
-    outlooks[i] = Outlook { opening, shortest_opening }
+    contexts[i] = opening.map(it => {
+      Context { opening: it, shortest_outer_opening: shortest, is_innermost_reversed }
+    })
+
     reach = opening.map(it => track.reach(it))
-    shortest_opening = opening.map(it => shortest_with(shortest_opening, it))
+    shortest = opening.map(it => shortest_with(shortest, it))
   }
 
-  outlooks
+  contexts
 }
 
-fn shortest_with(shortest_opening: OpeningSize?, opening: Opening) -> OpeningSize {
-  if shortest_opening is some(size) { min(size, opening.size()) } else { opening.size() }
+fn shortest_with(shortest: OpeningSize?, opening: Opening) -> OpeningSize {
+  if shortest is some(size) { min(size, opening.size()) } else { opening.size() }
 }
 
 data Step { offset: Length, next_part: Span? }
 
-fn step_outward(track: Track, outlook: Outlook, part: Span?, request: Request) -> Step {
-  if outlook.opening is some(opening) and part is some(span) {
-    offset = track.offset_for(opening, outlook.shortest_opening, span, request)
-    Step { offset, next_part: track.carry(opening, offset, span) }
+fn step_outward(track: Track, context: Context?, part: Span?, request: Request) -> Step {
+  if context is some(known) and part is some(span) {
+    offset = track.offset_for(known, span, request)
+    Step { offset, next_part: track.carry(known.opening, offset, span) }
   } else {
     // There's nothing to show, or nowhere to show it.
     Step { offset: track.in_range(track.offset), next_part: none }
@@ -115,8 +112,12 @@ pub spec fn shortest_opening_from(tracks: [Track], i: Int) -> OpeningSize? {
   shortest_with(shortest_opening_from(tracks, i + 1), opening)
 }
 
-spec fn outlook_at(tracks: [Track], i: Int) -> Outlook {
-  Outlook { opening: opening_at(tracks, i), shortest_opening: shortest_opening_from(tracks, i + 1) }
+pub spec fn context_at(tracks: [Track], i: Int) -> Context? {
+  Context {
+    opening: try opening_at(tracks, i),
+    shortest_outer_opening: shortest_opening_from(tracks, i + 1),
+    is_innermost_reversed: tracks.first()?.is_reversed else false,
+  }
 }
 
 // The part of the target that arrives at track i.
@@ -125,7 +126,7 @@ pub spec fn part_at(tracks: [Track], target: Span, request: Request, i: Int) -> 
 
   inner = tracks.get(i - 1) else return target
   part = part_at(tracks, target, request, i - 1)
-  step_outward(inner, outlook_at(tracks, i - 1), part, request).next_part
+  step_outward(inner, context_at(tracks, i - 1), part, request).next_part
 }
 
 pub spec fn offset_at(tracks: [Track], target: Span, request: Request, i: Int) -> Int {
@@ -133,5 +134,5 @@ pub spec fn offset_at(tracks: [Track], target: Span, request: Request, i: Int) -
 
   track = tracks.get(i) else return 0
   part = part_at(tracks, target, request, i)
-  step_outward(track, outlook_at(tracks, i), part, request).offset
+  step_outward(track, context_at(tracks, i), part, request).offset
 }

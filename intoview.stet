@@ -69,15 +69,15 @@ pub fn scroll_into_view(
   claim result.offsets.size == areas.size
   claim every i in 0..areas.size { is_in_range(areas[i], result.offsets[i]) }
   claim every i in 0..areas.size {
-    x = chain.offset_at(areas.map(x_track), x_span(target), x_request(areas, horizontal, room), i)
-    y = chain.offset_at(areas.map(y_track), y_span(target), y_request(areas, vertical, room), i)
+    x = chain.offset_at(areas.map(x_track), x_span(target), x_request(horizontal, room), i)
+    y = chain.offset_at(areas.map(y_track), y_span(target), y_request(vertical, room), i)
     result.offsets[i].x == x and result.offsets[i].y == y
   }
 
   claim result.visibility == visibility(with_offsets(areas, result.offsets), target)
 
-  xs = chain.scroll(areas.map(x_track), x_span(target), x_request(areas, horizontal, room))
-  ys = chain.scroll(areas.map(y_track), y_span(target), y_request(areas, vertical, room))
+  xs = chain.scroll(areas.map(x_track), x_span(target), x_request(horizontal, room))
+  ys = chain.scroll(areas.map(y_track), y_span(target), y_request(vertical, room))
   offsets = List.filled_by(areas.size, i => Point { x: xs[i], y: ys[i] })
   Outcome { offsets, visibility: visibility(with_offsets(areas, offsets), target) }
 }
@@ -110,14 +110,12 @@ internal fn y_span(rect: Rect) -> Span { Span { low: rect.y, high: rect.y + rect
 fn x_room(room: Insets) -> Room { Room { low: room.left, high: room.right } }
 fn y_room(room: Insets) -> Room { Room { low: room.top, high: room.bottom } }
 
-internal fn x_request(areas: [Area], alignment: Alignment, room: Insets) -> Request {
-  is_innermost_reversed = areas.first()?.is_reversed_x else false
-  Request { alignment, room: x_room(room), is_innermost_reversed }
+internal fn x_request(alignment: Alignment, room: Insets) -> Request {
+  Request { alignment, room: x_room(room) }
 }
 
-internal fn y_request(areas: [Area], alignment: Alignment, room: Insets) -> Request {
-  is_innermost_reversed = areas.first()?.is_reversed_y else false
-  Request { alignment, room: y_room(room), is_innermost_reversed }
+internal fn y_request(alignment: Alignment, room: Insets) -> Request {
+  Request { alignment, room: y_room(room) }
 }
 
 internal fn x_track(area: Area) -> Track {

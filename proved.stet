@@ -1,7 +1,7 @@
 // The package's rules, stated of its public functions. This file is only here for its proofs.
 part proofs/proved
 
-import ./chain { shortest_opening_from, part_at, offset_at, seen_from, opening_at }
+import ./chain { context_at, shortest_opening_from, part_at, offset_at, seen_from, opening_at }
 import ./intoview {
   Alignment, Area, Insets, Point, Rect, Visibility, is_in_range, scroll_into_view, visibility,
   with_offsets, x_request, x_span, x_track, y_request, y_span, y_track,
@@ -12,7 +12,7 @@ import ./meaning {
   opening_of, part_of, shortest_opening, stretch_of, view_of,
 }
 import ./span { Length, Span }
-import ./track { Opening, OpeningSize, Request, Track }
+import ./track { Context, Opening, Request, Track }
 
 // What it means to be seen, written without any of the package's code: a rectangle in the content
 // of area i is drawn clear of the covers of that area, and of each one outside it.
@@ -124,14 +124,14 @@ pub proof fn asking_twice_changes_nothing(
       areas.map(x_track),
       scrolled.map(x_track),
       x_span(target),
-      x_request(areas, horizontal, room),
+      x_request(horizontal, room),
       i,
     )
     chain.settles(
       areas.map(y_track),
       scrolled.map(y_track),
       y_span(target),
-      y_request(areas, vertical, room),
+      y_request(vertical, room),
       i,
     )
   }
@@ -146,8 +146,8 @@ pub proof fn visible_target_moves_nothing(areas: [Area], target: Rect, room: Ins
     scroll_into_view(areas, target, :nearest, :nearest, room).offsets[i] == areas[i].offset
   }
 
-  chain.stays(areas.map(x_track), x_span(target), x_request(areas, :nearest, room), 0)
-  chain.stays(areas.map(y_track), y_span(target), y_request(areas, :nearest, room), 0)
+  chain.stays(areas.map(x_track), x_span(target), x_request(:nearest, room), 0)
+  chain.stays(areas.map(y_track), y_span(target), y_request(:nearest, room), 0)
 }
 
 // Nearest mode on one axis leaves that axis alone if the target is in view along it, whatever the
@@ -171,12 +171,7 @@ pub proof fn nearest_leaves_its_axis_alone(
 
   units = clear_units(areas, before, axis, 0, stretch_of(target, axis))
   clear_is_seen(areas, before, axis, tracks_of(areas, axis), 0, units)
-  chain.stays(
-    tracks_of(areas, axis),
-    span_of(target, axis),
-    request_of(areas, :nearest, room, axis),
-    0,
-  )
+  chain.stays(tracks_of(areas, axis), span_of(target, axis), request_of(:nearest, room, axis), 0)
 }
 
 // If some of the target is in view along an axis, nearest mode moves nothing on it, or else shows
@@ -204,7 +199,7 @@ pub proof fn nearest_only_moves_to_show_more(
   tracks = tracks_of(areas, axis)
   resting = tracks_of(with_offsets(areas, before), axis)
   scrolled = tracks_of(with_offsets(areas, after), axis)
-  request = request_of(areas, :nearest, room, axis)
+  request = request_of(:nearest, room, axis)
   length_is_seen(areas, before, axis, resting, 0, stretch_of(target, axis))
   length_is_seen(areas, after, axis, scrolled, 0, stretch_of(target, axis))
   if areas.size > 0 {
@@ -246,14 +241,14 @@ pub proof fn no_offsets_show_more(
     scrolled.map(x_track),
     moved.map(x_track),
     x_span(target),
-    x_request(areas, horizontal, room),
+    x_request(horizontal, room),
   )
   chain.shows_the_most(
     areas.map(y_track),
     scrolled.map(y_track),
     moved.map(y_track),
     y_span(target),
-    y_request(areas, vertical, room),
+    y_request(vertical, room),
   )
 }
 
@@ -313,11 +308,10 @@ pub proof fn each_area_snaps(
   }
 
   lands_as_its_track(areas, target, horizontal, vertical, room, axis, i)
-  request = request_of(areas, alignment, room, axis)
-  if opening_at(tracks_of(areas, axis), i) is some(opening)
+  request = request_of(alignment, room, axis)
+  if context_at(tracks_of(areas, axis), i) is some(context)
       and part_at(tracks_of(areas, axis), span_of(target, axis), request, i) is some(part) {
-    shortest = shortest_opening_from(tracks_of(areas, axis), i + 1)
-    track_snaps(areas[i], axis, opening, shortest, part, request, snap)
+    track_snaps(areas[i], axis, context, part, request, snap)
   }
 }
 
@@ -376,11 +370,10 @@ pub proof fn each_area_leaves_the_most_room(
   }
 
   lands_as_its_track(areas, target, horizontal, vertical, room, axis, i)
-  request = request_of(areas, alignment, room, axis)
-  if opening_at(tracks_of(areas, axis), i) is some(opening)
+  request = request_of(alignment, room, axis)
+  if context_at(tracks_of(areas, axis), i) is some(context)
       and part_at(tracks_of(areas, axis), span_of(target, axis), request, i) is some(part) {
-    shortest = shortest_opening_from(tracks_of(areas, axis), i + 1)
-    track_is_aligned(areas[i], axis, opening, shortest, part, request, rival)
+    track_is_aligned(areas[i], axis, context, part, request, rival)
   }
 }
 
@@ -427,11 +420,10 @@ pub proof fn each_area_is_aligned(
   }
 
   lands_as_its_track(areas, target, horizontal, vertical, room, axis, i)
-  request = request_of(areas, alignment, room, axis)
-  if opening_at(tracks_of(areas, axis), i) is some(opening)
+  request = request_of(alignment, room, axis)
+  if context_at(tracks_of(areas, axis), i) is some(context)
       and part_at(tracks_of(areas, axis), span_of(target, axis), request, i) is some(part) {
-    shortest = shortest_opening_from(tracks_of(areas, axis), i + 1)
-    track_is_aligned(areas[i], axis, opening, shortest, part, request, rival)
+    track_is_aligned(areas[i], axis, context, part, request, rival)
   }
 }
 
@@ -528,7 +520,7 @@ pub proof fn asked_edge_is_in_view(
   tracks = tracks_of(areas, axis)
   scrolled = tracks_of(with_offsets(areas, offsets), axis)
   moved = tracks_of(with_offsets(areas, other), axis)
-  request = request_of(areas, alignment, room, axis)
+  request = request_of(alignment, room, axis)
   clear_is_seen(areas, other, axis, moved, 0, clear_units(areas, other, axis, 0, edge))
   clear_is_seen(areas, offsets, axis, scrolled, 0, edge.units(:before))
   clear_is_seen(areas, offsets, axis, scrolled, 0, edge.units(:after))
@@ -571,7 +563,7 @@ pub proof fn snaps_hide_no_edge(
     tracks_of(other, axis),
     tracks_of(moved, axis),
     span_of(target, axis),
-    request_of(areas, if axis == :x { horizontal } else { vertical }, room, axis),
+    request_of(if axis == :x { horizontal } else { vertical }, room, axis),
     0,
   )
 }

@@ -11,7 +11,7 @@ pub type Alignment = nearest | start | center | end
 pub data Room { low: Length, high: Length }
 
 // How a caller wants the target placed along one axis.
-pub data Request { alignment: Alignment, room: Room, is_innermost_reversed: Bool }
+pub data Request { alignment: Alignment, room: Room }
 
 pub data Track {
   position: Coordinate,  // Where the frame is, in the content of the next track out.
@@ -43,6 +43,15 @@ pub data Opening { low: Length, high: Length } where low < high
 pub type OpeningSize = Length where it > 0
 
 pub fn Opening.size(self) -> OpeningSize { @high - @low }
+
+// What a track has to know about the rest of its chain.
+pub data Context {
+  // It's only as much of the frame as the outer tracks could scroll into view. Aiming for the whole
+  // frame could leave the target where they can't follow.
+  opening: Opening,
+  shortest_outer_opening: OpeningSize?,  // It's none for the outermost track.
+  is_innermost_reversed: Bool,
+}
 
 // Returns what's uncovered of the frame, and lies in a span of the outer content.
 pub fn Track.opening_in(self, outer: Span) -> Opening? {
@@ -117,12 +126,13 @@ pub fn Aim.prefers(self, offset: Length, rival: Length) -> Bool {
 }
 
 // Works out where the room and the alignment want the track to be, before any snapping.
-pub fn Track.aim_for(self, opening: Opening, part: Span, request: Request) -> Aim {
+pub fn Track.aim_for(self, context: Context, part: Span, request: Request) -> Aim {
+  opening = context.opening
   (at_start, at_end) = @aligned_offsets(opening, part)
   (start_room, end_room) = @share_room(request.room, max(opening.size() - part.size(), 0))
 
   // Only one edge of a longer part can show, so every track has to go for the same one.
-  is_swapped = part.size() > opening.size() and @is_reversed != request.is_innermost_reversed
+  is_swapped = part.size() > opening.size() and @is_reversed != context.is_innermost_reversed
   preferred = match request.alignment {
     :nearest => @offset
     :start => if is_swapped { at_end } else { at_start }
@@ -140,27 +150,21 @@ pub fn Track.aim_for(self, opening: Opening, part: Span, request: Request) -> Ai
 
 // Returns the offset to scroll to. Unless the track is held, it shows as much of the part as any
 // offset would, or else enough to fill the shortest opening outside it.
-pub fn Track.offset_for(
-  self,
-  opening: Opening,
-  shortest_opening: OpeningSize?,
-  part: Span,
-  request: Request,
-) -> Length {
+pub fn Track.offset_for(self, context: Context, part: Span, request: Request) -> Length {
   // It ends on a snap point if it heeds one that shows as much, unless nearest leaves it alone.
-  claim if not @is_held and @amount_shown(opening, part, result) is some(amount) {
+  claim if not @is_held and @amount_shown(context.opening, part, result) is some(amount) {
     (request.alignment == :nearest and result == @in_range(@offset))
       or @snaps.any(snap => @in_range(snap) == result)
       or every snap in @snaps {
-        (@amount_shown(opening, part, @in_range(snap)) else -1) < amount
-          or not @heeds(opening, part, request.alignment, @in_range(snap))
+        (@amount_shown(context.opening, part, @in_range(snap)) else -1) < amount
+          or not @heeds(context.opening, part, request.alignment, @in_range(snap))
       }
   }
 
   current = @in_range(@offset)
   if @is_held { return current }
 
-  alignment = request.alignment
+  (opening, alignment) = (context.opening, request.alignment)
   (at_start, at_end) = @aligned_offsets(opening, part)
 
   // Between those two, either the opening contains the part or the part fills the opening. So the
@@ -172,14 +176,14 @@ pub fn Track.offset_for(
     if first <= current <= last { return current }
 
     // Showing more here would show no more on the screen, and would lose the reader's place.
-    if shortest_opening is some(enough)
+    if context.shortest_outer_opening is some(enough)
         and part.overlap(@content_in(opening, current)) is some(shown)
         and shown.size() >= enough {
       return current
     }
   }
 
-  aim = @aim_for(opening, part, request)
+  aim = @aim_for(context, part, request)
   unsnapped = aim.preferred.clamp(aim.first, aim.last)
   if alignment == :nearest or part.size() <= opening.size() {
     return @best_snap(aim, first, last) else unsnapped

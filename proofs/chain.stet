@@ -31,10 +31,16 @@ proof fn reach_ignores_offsets(tracks: [Track], other: [Track], i: Int) {
   if i < tracks.size { reach_ignores_offsets(tracks, other, i + 1) }
 }
 
-proof fn step_settles(track: Track, moved: Track, outlook: Outlook, part: Span?, request: Request) {
-  require moved == Track { ..track, offset: step_outward(track, outlook, part, request).offset }
+proof fn step_settles(
+  track: Track,
+  moved: Track,
+  context: Context?,
+  part: Span?,
+  request: Request,
+) {
+  require moved == Track { ..track, offset: step_outward(track, context, part, request).offset }
 
-  claim step_outward(moved, outlook, part, request) == step_outward(track, outlook, part, request)
+  claim step_outward(moved, context, part, request) == step_outward(track, context, part, request)
 }
 
 // A second pass gives each track the same opening and the same part of the target as the first.
@@ -48,7 +54,7 @@ pub proof fn settles(tracks: [Track], scrolled: [Track], target: Span, request: 
   if i > 0 { settles(tracks, scrolled, target, request, i - 1) }
   reach_ignores_offsets(tracks, scrolled, i + 1)
   part = part_at(tracks, target, request, i)
-  step_settles(tracks[i], scrolled[i], outlook_at(tracks, i), part, request)
+  step_settles(tracks[i], scrolled[i], context_at(tracks, i), part, request)
 }
 
 pub spec fn are_in_range(tracks: [Track]) -> Bool {
@@ -102,20 +108,13 @@ pub spec fn could_show(tracks: [Track], part: Span?, size: Int, i: Int) -> Bool 
     and if shortest_opening_from(tracks, i) is some(most) { size <= most } else { true }
 }
 
-proof fn step_keeps_size(
-  track: Track,
-  opening: Opening,
-  shortest_opening: OpeningSize?,
-  part: Span,
-  request: Request,
-  size: Int,
-) {
-  require shows(track.reach(opening), part, size)
-  require size <= shortest_with(shortest_opening, opening)
+proof fn step_keeps_size(track: Track, context: Context, part: Span, request: Request, size: Int) {
+  require shows(track.reach(context.opening), part, size)
+  require size <= shortest_with(context.shortest_outer_opening, context.opening)
 
-  spec offset = track.offset_for(opening, shortest_opening, part, request)
+  spec offset = track.offset_for(context, part, request)
 
-  claim shows(track.content_in(opening, offset), part, size)
+  claim shows(track.content_in(context.opening, offset), part, size)
 }
 
 // If `size` of what arrives at a track could be shown, then the offsets that `scroll` picks show
@@ -138,8 +137,8 @@ pub proof fn keeps_size(
 
   if i < tracks.size {
     prove opening_at(tracks, i) is some(opening) and opening.high - opening.low >= size
-    if opening_at(tracks, i) is some(opening) and part is some(span) {
-      step_keeps_size(tracks[i], opening, shortest_opening_from(tracks, i + 1), span, request, size)
+    if context_at(tracks, i) is some(context) and part is some(span) {
+      step_keeps_size(tracks[i], context, span, request, size)
     }
 
     prove part_at(tracks, target, request, i + 1) is some(next) and next.size() >= size
@@ -196,9 +195,8 @@ pub proof fn shows_the_most(
   }
 }
 
-// Says that some bounds show the unit of a part that start or end asks for.
-pub spec fn shows_edge(bounds: Span?, part: Span?, request: Request) -> Bool {
-  is_high = (request.alignment == :start) == request.is_innermost_reversed
+// Says that some bounds show the unit of a part at its high end, or else at its low end.
+pub spec fn shows_edge(bounds: Span?, part: Span?, is_high: Bool) -> Bool {
   bounds is some(a)
     and part is some(b)
     and b.size() > 0
@@ -215,17 +213,18 @@ pub proof fn keeps_edge(
   i: Int,
 ) {
   spec part = part_at(tracks, target, request, i)
+  spec is_high = (request.alignment == :start) == (tracks.first()?.is_reversed else false)
 
   require is_scrolled(tracks, scrolled, target, request) and 0 <= i <= tracks.size
   require request.alignment is :start | :end
-  require shows_edge(reach_from(tracks, i), part, request)
+  require shows_edge(reach_from(tracks, i), part, is_high)
   decreases tracks.size - i
 
-  claim shows_edge(seen_from(scrolled, i), part, request)
+  claim shows_edge(seen_from(scrolled, i), part, is_high)
 
   if i < tracks.size {
     prove opening_at(tracks, i) is some(opening)
-      and shows_edge(tracks[i].content_in(opening, scrolled[i].offset), part, request)
+      and shows_edge(tracks[i].content_in(opening, scrolled[i].offset), part, is_high)
     keeps_edge(tracks, scrolled, target, request, i + 1)
   }
 }
@@ -266,20 +265,19 @@ pub spec fn are_alike(reach: Span?, part: Span?, other: Span?) -> Bool {
 proof fn step_cuts_alike(
   track: Track,
   other: Track,
-  opening: Opening,
-  shortest_opening: OpeningSize?,
+  context: Context,
   part: Span,
   other_part: Span,
   request: Request,
 ) {
   require other == Track { ..track, snaps: other.snaps } and request.alignment is :start | :end
-  require are_alike(track.reach(opening), part, other_part)
+  require are_alike(track.reach(context.opening), part, other_part)
 
-  spec offset = track.offset_for(opening, shortest_opening, part, request)
-  spec other_offset = other.offset_for(opening, shortest_opening, other_part, request)
+  spec offset = track.offset_for(context, part, request)
+  spec other_offset = other.offset_for(context, other_part, request)
 
-  claim cut_off(track.content_in(opening, offset), part)
-    == cut_off(other.content_in(opening, other_offset), other_part)
+  claim cut_off(track.content_in(context.opening, offset), part)
+    == cut_off(other.content_in(context.opening, other_offset), other_part)
 }
 
 // What's cut off from track i outward is what that track cuts off, and then what the others do.
@@ -333,17 +331,9 @@ pub proof fn shows_alike(
     reach_ignores_snaps(tracks, other, i + 1)
     cuts_add_up(tracks, scrolled, target, request, i)
     cuts_add_up(other, moved, target, request, i)
-    if opening_at(tracks, i) is some(opening) and part is some(a) and other_part is some(b) {
-      step_cuts_alike(
-        tracks[i],
-        other[i],
-        opening,
-        shortest_opening_from(tracks, i + 1),
-        a,
-        b,
-        request,
-      )
-      if cut_off(tracks[i].content_in(opening, scrolled[i].offset), a) is not none {
+    if context_at(tracks, i) is some(context) and part is some(a) and other_part is some(b) {
+      step_cuts_alike(tracks[i], other[i], context, a, b, request)
+      if cut_off(tracks[i].content_in(context.opening, scrolled[i].offset), a) is not none {
         shows_alike(tracks, scrolled, other, moved, target, request, i + 1)
       }
     }

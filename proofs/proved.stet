@@ -16,8 +16,8 @@ spec fn span_of(rect: Rect, axis: Axis) -> Span {
   if axis == :x { x_span(rect) } else { y_span(rect) }
 }
 
-spec fn request_of(areas: [Area], alignment: Alignment, room: Insets, axis: Axis) -> Request {
-  if axis == :x { x_request(areas, alignment, room) } else { y_request(areas, alignment, room) }
+spec fn request_of(alignment: Alignment, room: Insets, axis: Axis) -> Request {
+  if axis == :x { x_request(alignment, room) } else { y_request(alignment, room) }
 }
 
 // The units that show, of a stretch that's in view.
@@ -158,22 +158,15 @@ proof fn parts_agree(
 }
 
 // The view that a track is given.
-spec fn view_from(
-  area: Area,
-  axis: Axis,
-  opening: Opening,
-  shortest: OpeningSize?,
-  part: Span,
-  request: Request,
-) -> View {
+spec fn view_from(area: Area, axis: Axis, context: Context, part: Span, request: Request) -> View {
   own = track_of(area, axis).room
   View {
     line: line_of(area, axis),
-    opening: Stretch { low: opening.low, high: opening.high },
+    opening: Stretch { low: context.opening.low, high: context.opening.high },
     part: Stretch { low: part.low, high: part.high },
     room: Gaps { low: max(own.low, request.room.low), high: max(own.high, request.room.high) },
-    is_innermost_reversed: request.is_innermost_reversed,
-    shortest_outer_opening: shortest.map(it => Int(it)),
+    is_innermost_reversed: context.is_innermost_reversed,
+    shortest_outer_opening: context.shortest_outer_opening.map(it => Int(it)),
   }
 }
 
@@ -190,16 +183,14 @@ proof fn lands_as_its_track(
   require 0 <= i < areas.size
 
   spec offsets = scroll_into_view(areas, target, horizontal, vertical, room).offsets
-  spec request = request_of(areas, if axis == :x { horizontal } else { vertical }, room, axis)
+  spec request = request_of(if axis == :x { horizontal } else { vertical }, room, axis)
   spec tracks = tracks_of(areas, axis)
-  spec shortest = shortest_opening_from(tracks, i + 1)
 
-  claim if opening_at(tracks, i) is some(opening)
+  claim if context_at(tracks, i) is some(context)
       and part_at(tracks, span_of(target, axis), request, i) is some(part) {
     view_of(areas, offsets, axis, target, room, i)
-        == view_from(areas[i], axis, opening, shortest, part, request)
-      and along(offsets[i], axis)
-        == track_of(areas[i], axis).offset_for(opening, shortest, part, request)
+        == view_from(areas[i], axis, context, part, request)
+      and along(offsets[i], axis) == track_of(areas[i], axis).offset_for(context, part, request)
   } else {
     view_of(areas, offsets, axis, target, room, i) is none
       and along(offsets[i], axis) == line_of(areas[i], axis).current()
@@ -220,15 +211,14 @@ proof fn snaps_alike(area: Area, axis: Axis, offset: Int) {
 proof fn track_snaps(
   area: Area,
   axis: Axis,
-  opening: Opening,
-  shortest: OpeningSize?,
+  context: Context,
   part: Span,
   request: Request,
   snap: Int,
 ) {
   spec alignment = request.alignment
-  spec view = view_from(area, axis, opening, shortest, part, request)
-  spec landed = track_of(area, axis).offset_for(opening, shortest, part, request)
+  spec view = view_from(area, axis, context, part, request)
+  spec landed = track_of(area, axis).offset_for(context, part, request)
 
   require view.line.snaps_at(snap) and view.line.allows(snap)
 
@@ -243,15 +233,14 @@ proof fn track_snaps(
 proof fn aim_measures_alike(
   area: Area,
   axis: Axis,
-  opening: Opening,
-  shortest: OpeningSize?,
+  context: Context,
   part: Span,
   request: Request,
   offset: Length,
 ) {
   spec alignment = request.alignment
-  spec view = view_from(area, axis, opening, shortest, part, request)
-  spec aim = track_of(area, axis).aim_for(opening, part, request)
+  spec view = view_from(area, axis, context, part, request)
+  spec aim = track_of(area, axis).aim_for(context, part, request)
 
   require not view.line.is_held and view.line.allows(offset)
 
@@ -265,16 +254,15 @@ proof fn aim_measures_alike(
 proof fn track_meets_its_aim(
   area: Area,
   axis: Axis,
-  opening: Opening,
-  shortest: OpeningSize?,
+  context: Context,
   part: Span,
   request: Request,
   rival: Length,
 ) {
   spec alignment = request.alignment
-  spec view = view_from(area, axis, opening, shortest, part, request)
-  spec aim = track_of(area, axis).aim_for(opening, part, request)
-  spec landed = track_of(area, axis).offset_for(opening, shortest, part, request)
+  spec view = view_from(area, axis, context, part, request)
+  spec aim = track_of(area, axis).aim_for(context, part, request)
+  spec landed = track_of(area, axis).offset_for(context, part, request)
 
   require not view.line.is_held and view.line.allows(rival)
 
@@ -292,15 +280,14 @@ proof fn track_meets_its_aim(
 proof fn track_is_aligned(
   area: Area,
   axis: Axis,
-  opening: Opening,
-  shortest: OpeningSize?,
+  context: Context,
   part: Span,
   request: Request,
   rival: Int,
 ) {
   spec alignment = request.alignment
-  spec view = view_from(area, axis, opening, shortest, part, request)
-  spec landed = track_of(area, axis).offset_for(opening, shortest, part, request)
+  spec view = view_from(area, axis, context, part, request)
+  spec landed = track_of(area, axis).offset_for(context, part, request)
 
   require view.line.allows(rival)
 
@@ -323,9 +310,9 @@ proof fn track_is_aligned(
   }
 
   if not view.line.is_held {
-    track_meets_its_aim(area, axis, opening, shortest, part, request, rival)
-    aim_measures_alike(area, axis, opening, shortest, part, request, landed)
-    aim_measures_alike(area, axis, opening, shortest, part, request, rival)
+    track_meets_its_aim(area, axis, context, part, request, rival)
+    aim_measures_alike(area, axis, context, part, request, landed)
+    aim_measures_alike(area, axis, context, part, request, rival)
     snaps_alike(area, axis, landed)
   }
 }
