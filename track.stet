@@ -151,16 +151,6 @@ pub fn Track.aim_for(self, context: Context, part: Span, request: Request) -> Ai
 // Returns the offset to scroll to. Unless the track is held, it shows as much of the part as any
 // offset would, or else enough to fill the shortest opening outside it.
 pub fn Track.offset_for(self, context: Context, part: Span, request: Request) -> Length {
-  // It ends on a snap point if it heeds one that shows as much, unless nearest leaves it alone.
-  claim if not @is_held and @amount_shown(context.opening, part, result) is some(amount) {
-    (request.alignment == :nearest and result == @in_range(@offset))
-      or @snaps.any(snap => @in_range(snap) == result)
-      or every snap in @snaps {
-        (@amount_shown(context.opening, part, @in_range(snap)) else -1) < amount
-          or not @heeds(context.opening, part, request.alignment, @in_range(snap))
-      }
-  }
-
   current = @in_range(@offset)
   if @is_held { return current }
 
@@ -196,18 +186,6 @@ pub fn Track.offset_for(self, context: Context, part: Span, request: Request) ->
   lowest = (at_start + at_end - opening.size()).ceil_div(2)
   highest = (at_start + at_end + opening.size()).floor_div(2)
   @best_snap(aim, max(first, lowest), min(last, highest)) else unsnapped
-}
-
-spec fn Track.amount_shown(self, opening: Opening, part: Span, offset: Length) -> Int? {
-  (try part.piece_in(@content_in(opening, offset))).size()
-}
-
-// Says whether a snap point at an offset counts, which it always does if the part fits.
-spec fn Track.heeds(self, opening: Opening, part: Span, alignment: Alignment, at: Length) -> Bool {
-  shown = @content_in(opening, at)
-  part.size() <= opening.size()
-    or alignment == :nearest
-    or (alignment == :center and 2 * shown.low <= part.low + part.high <= 2 * shown.high)
 }
 
 // Returns the snap point from first to last that best meets an aim. A snap point that's out of
