@@ -12,7 +12,7 @@ import ./meaning {
   opening_of, part_of, shortest_opening, stretch_of, view_of,
 }
 import ./span { Length, Span }
-import ./track { Context, Opening, Request, Track }
+import ./track { Aim, Context, Opening, Request, Track }
 
 // What it means to be seen, written without any of the package's code: a rectangle in the content
 // of area i is drawn clear of the covers of that area, and of each one outside it.

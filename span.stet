@@ -11,6 +11,9 @@ pub type Length = Int where 0 <= it <= limit
 const edge_limit = 8 * limit
 type Edge = Int where -edge_limit <= it <= edge_limit
 
+// The difference between two edges, or between two sizes.
+pub type Distance = Int where -2 * edge_limit <= it <= 2 * edge_limit
+
 // An interval that includes both of its ends, so that a caret, which has no width, is a span too.
 pub data Span { low: Edge, high: Edge } where low <= high
 

@@ -3,7 +3,7 @@
 //
 // Positions always grow rightward or downward, from low to high. Only offsets follow the direction
 // of scrolling. README.md says what a track's opening and its part of the target are.
-import ./span { Coordinate, Length, Span }
+import ./span { Coordinate, Distance, Length, Span }
 
 pub type Alignment = nearest | start | center | end
 
@@ -86,126 +86,166 @@ pub fn Track.carry(self, opening: Opening, offset: Coordinate, part: Span) -> Sp
   Span { low: min(piece.low, shown.high - 1) + shift, high: max(piece.high, shown.low + 1) + shift }
 }
 
-// Returns the offsets that line a part up with the start of an opening, and with its end. They may
-// be out of range.
-fn Track.aligned_offsets(self, opening: Opening, part: Span) -> (Int, Int) {
-  unscrolled = @content_in(opening, 0)
-  if @is_reversed {
-    (unscrolled.high - part.high, unscrolled.low - part.low)
-  } else {
-    (part.low - unscrolled.low, part.high - unscrolled.high)
+// Returns the offset to scroll to. The numbered steps are README.md's, and the rest of this file
+// takes them in the same order.
+pub fn Track.offset_for(self, context: Context, part: Span, request: Request) -> Length {
+  current = @in_range(@offset)
+  if @is_held { return current }
+
+  // 1. Show the most.
+  fit = @fit(context.opening, part)
+  fullest = @offsets_showing_most(fit)
+
+  // 2. Stay, if nearest can.
+  if request.alignment == :nearest and (fullest.has(current) or @shows_enough(context, part)) {
+    return current
   }
+
+  // 3. Snap.
+  heeded = heeded_offsets(fullest, fit, context.opening, request.alignment)
+
+  // 4. Leave room, and 5. align: on a heeded snap point if there is one, and otherwise anywhere.
+  aim = @aim_for(fit, context, request)
+  @best_snap(heeded, aim) else aim.best_offset()
+}
+
+// How a part fits an opening.
+pub data Fit {
+  // The offsets that line up their low edges, and their high edges. They may be out of range.
+  at_low: Distance,
+  at_high: Distance,
+  is_long: Bool,  // The part is longer than the opening.
+}
+
+pub fn Track.fit(self, opening: Opening, part: Span) -> Fit {
+  unscrolled = @content_in(opening, 0)
+  (low, high) = (part.low - unscrolled.low, part.high - unscrolled.high)
+  (at_low, at_high) = if @is_reversed { (-low, -high) } else { (low, high) }
+  Fit { at_low, at_high, is_long: part.size() > opening.size() }
+}
+
+// The lower of those offsets, and the higher.
+fn Fit.first(self) -> Distance { min(@at_low, @at_high) }
+fn Fit.last(self) -> Distance { max(@at_low, @at_high) }
+
+// All the offsets from first to last.
+pub data Offsets { first: Length, last: Length } where first <= last
+
+fn Offsets.has(self, offset: Length) -> Bool { @first <= offset <= @last }
+
+pub fn Offsets.distance_to(self, offset: Length) -> Int {
+  max(@first - offset, 0) + max(offset - @last, 0)
+}
+
+// Step 1. From one lined-up edge to the other, either the opening contains the part or the part
+// fills the opening. If all of that is out of range, this is the nearer end of the range.
+fn Track.offsets_showing_most(self, fit: Fit) -> Offsets {
+  Offsets { first: @in_range(fit.first()), last: @in_range(fit.last()) }
+}
+
+// Step 2. Says that the track already shows enough to fill the shortest opening outside it. Showing
+// more here would show no more on the screen, and would lose the reader's place.
+fn Track.shows_enough(self, context: Context, part: Span) -> Bool {
+  enough = context.shortest_outer_opening else return false
+  shown = part.overlap(@content_in(context.opening, @in_range(@offset))) else return false
+  shown.size() >= enough
+}
+
+// Step 3. Returns those of the fullest offsets at which a snap point is heeded. Many offsets fill
+// the opening with a long part, and most of them hide the place that was asked for.
+fn heeded_offsets(fullest: Offsets, fit: Fit, opening: Opening, alignment: Alignment) -> Offsets? {
+  if not fit.is_long { return fullest }
+
+  match alignment {
+    :nearest => fullest
+    :start | :end => none
+    :center => {
+      // The part's middle shows for half an opening on either side of the exact center.
+      first = max(fullest.first, (fit.at_low + fit.at_high - opening.size()).ceil_div(2))
+      last = min(fullest.last, (fit.at_low + fit.at_high + opening.size()).floor_div(2))
+      if first <= last { Offsets { first, last } } else { none }
+    }
+  }
+}
+
+// Returns the heeded snap point that best meets an aim. A snap point that's out of range stands for
+// the end of the range, as the last cards of a carousel usually do.
+fn Track.best_snap(self, heeded: Offsets?, aim: Aim) -> Length? {
+  spec candidates = @snaps
+    .map(snap => @in_range(snap))
+    .filter(offset => heeded is some(offsets) and offsets.has(offset))
+
+  claim if result is some(best) {
+    candidates.has(best) and every offset in candidates { not aim.prefers(offset, best) }
+  } else {
+    candidates.is_empty()
+  }
+
+  offsets = try heeded
+  var chosen: Length? = none
+  for snap in @snaps {
+    offset = @in_range(snap)
+    if not offsets.has(offset) { continue }
+    if chosen is some(best) and not aim.prefers(offset, best) { continue }
+    chosen = offset
+  }
+
+  chosen
+}
+
+// What steps 4 and 5 ask for. The aligned offset may lie outside the roomiest ones, and moving it
+// in would change how ties are broken.
+pub data Aim { roomiest: Offsets, aligned: Length }
+
+pub fn Track.aim_for(self, fit: Fit, context: Context, request: Request) -> Aim {
+  Aim {
+    roomiest: @offsets_leaving_most_room(fit, request.room),
+    aligned: @aligned_offset(fit, context, request.alignment),
+  }
+}
+
+// The offset with more room wins, then the one that's closer to being aligned, and then the lower.
+pub fn Aim.prefers(self, offset: Length, rival: Length) -> Bool {
+  (lost, rival_lost) = (@roomiest.distance_to(offset), @roomiest.distance_to(rival))
+  if lost != rival_lost { return lost < rival_lost }
+
+  (miss, rival_miss) = ((offset - @aligned).abs(), (rival - @aligned).abs())
+  miss < rival_miss or (miss == rival_miss and offset < rival)
+}
+
+// Returns the offset that it prefers to every other.
+fn Aim.best_offset(self) -> Length { @aligned.clamp(@roomiest.first, @roomiest.last) }
+
+// Step 4. These are among the offsets that show the most. Each of the others leaves less room by
+// its distance from them.
+fn Track.offsets_leaving_most_room(self, fit: Fit, requested: Room) -> Offsets {
+  spare = if fit.is_long { 0 } else { fit.last() - fit.first() }
+  (start_room, end_room) = @share_room(requested, spare)
+
+  // A higher offset draws the part closer to the start.
+  Offsets { first: @in_range(fit.first() + end_room), last: @in_range(fit.last() - start_room) }
 }
 
 // Returns the room to leave at the start of an opening and at its end. Each side can have half of
 // what's spare, and more if the other doesn't want it. The start's half has any odd unit.
-fn Track.share_room(self, requested: Room, spare: Length) -> (Length, Length) {
+fn Track.share_room(self, requested: Room, spare: Int) -> (Length, Length) {
+  require spare >= 0
+  claim result.0 + result.1 <= spare
+
   (low, high) = (max(@room.low, requested.low), max(@room.high, requested.high))
   (start, end) = if @is_reversed { (high, low) } else { (low, high) }
   start_share = min(start, max(spare.ceil_div(2), spare - end))
   (start_share, min(end, spare - start_share))
 }
 
-// The offsets from first to last leave the most room. The preferred one is what the alignment asks
-// for without room. It may lie outside them, and moving it in would change how ties are broken.
-pub data Aim { first: Length, last: Length, preferred: Length }
-
-// Returns how much less room an offset leaves than the best ones do.
-pub fn Aim.room_lost(self, offset: Length) -> Int {
-  max(@first - offset, 0) + max(offset - @last, 0)
-}
-
-// The offset with more room wins, then the closer one, and then the lower one.
-pub fn Aim.prefers(self, offset: Length, rival: Length) -> Bool {
-  (lost, rival_lost) = (@room_lost(offset), @room_lost(rival))
-  if lost != rival_lost { return lost < rival_lost }
-
-  distance = (offset - @preferred).abs()
-  rival_distance = (rival - @preferred).abs()
-  distance < rival_distance or (distance == rival_distance and offset < rival)
-}
-
-// Works out where the room and the alignment want the track to be, before any snapping.
-pub fn Track.aim_for(self, context: Context, part: Span, request: Request) -> Aim {
-  opening = context.opening
-  (at_start, at_end) = @aligned_offsets(opening, part)
-  (start_room, end_room) = @share_room(request.room, max(opening.size() - part.size(), 0))
-
-  // Only one edge of a longer part can show, so every track has to go for the same one.
-  is_swapped = part.size() > opening.size() and @is_reversed != context.is_innermost_reversed
-  preferred = match request.alignment {
+// Step 5. Returns the offset in range that the alignment asks for without room.
+fn Track.aligned_offset(self, fit: Fit, context: Context, alignment: Alignment) -> Length {
+  // Only one edge of a long part can show, so every track has to go for the same one.
+  starts_high = if fit.is_long { context.is_innermost_reversed } else { @is_reversed }
+  @in_range(match alignment {
     :nearest => @offset
-    :start => if is_swapped { at_end } else { at_start }
-    :center => (at_start + at_end).floor_div(2)
-    :end => if is_swapped { at_start } else { at_end }
-  }
-
-  // A higher offset draws the part closer to the start.
-  Aim {
-    first: @in_range(min(at_start, at_end) + end_room),
-    last: @in_range(max(at_start, at_end) - start_room),
-    preferred: @in_range(preferred),
-  }
-}
-
-// Returns the offset to scroll to. Unless the track is held, it shows as much of the part as any
-// offset would, or else enough to fill the shortest opening outside it.
-pub fn Track.offset_for(self, context: Context, part: Span, request: Request) -> Length {
-  current = @in_range(@offset)
-  if @is_held { return current }
-
-  (opening, alignment) = (context.opening, request.alignment)
-  (at_start, at_end) = @aligned_offsets(opening, part)
-
-  // Between those two, either the opening contains the part or the part fills the opening. So the
-  // offsets from first to last are the ones that show the most.
-  first = @in_range(min(at_start, at_end))
-  last = @in_range(max(at_start, at_end))
-
-  if alignment == :nearest {
-    if first <= current <= last { return current }
-
-    // Showing more here would show no more on the screen, and would lose the reader's place.
-    if context.shortest_outer_opening is some(enough)
-        and part.overlap(@content_in(opening, current)) is some(shown)
-        and shown.size() >= enough {
-      return current
-    }
-  }
-
-  aim = @aim_for(context, part, request)
-  unsnapped = aim.preferred.clamp(aim.first, aim.last)
-  if alignment == :nearest or part.size() <= opening.size() {
-    return @best_snap(aim, first, last) else unsnapped
-  }
-
-  // Many offsets fill the opening with a longer part, and most hide the place that was asked for.
-  if alignment != :center { return unsnapped }
-
-  // The part's middle stays in the opening for half an opening either side of the exact center.
-  lowest = (at_start + at_end - opening.size()).ceil_div(2)
-  highest = (at_start + at_end + opening.size()).floor_div(2)
-  @best_snap(aim, max(first, lowest), min(last, highest)) else unsnapped
-}
-
-// Returns the snap point from first to last that best meets an aim. A snap point that's out of
-// range stands for the end of the range, as the last cards of a carousel usually do.
-fn Track.best_snap(self, aim: Aim, first: Int, last: Int) -> Length? {
-  spec allowed = @snaps.map(snap => @in_range(snap)).filter(offset => first <= offset <= last)
-
-  claim if result is some(best) {
-    allowed.has(best) and every offset in allowed { not aim.prefers(offset, best) }
-  } else {
-    allowed.is_empty()
-  }
-
-  var chosen: Length? = none
-  for snap in @snaps {
-    offset = @in_range(snap)
-    if offset < first or offset > last { continue }
-    if chosen is some(best) and not aim.prefers(offset, best) { continue }
-    chosen = offset
-  }
-
-  chosen
+    :start => if starts_high { fit.at_high } else { fit.at_low }
+    :center => (fit.at_low + fit.at_high).floor_div(2)
+    :end => if starts_high { fit.at_low } else { fit.at_high }
+  })
 }

@@ -229,6 +229,10 @@ proof fn track_snaps(
   }
 }
 
+spec fn aim_of(track: Track, context: Context, part: Span, request: Request) -> Aim {
+  track.aim_for(track.fit(context.opening, part), context, request)
+}
+
 // An aim ranks offsets as the rules do, though it measures from places that are pulled into range.
 proof fn aim_measures_alike(
   area: Area,
@@ -240,14 +244,14 @@ proof fn aim_measures_alike(
 ) {
   spec alignment = request.alignment
   spec view = view_from(area, axis, context, part, request)
-  spec aim = track_of(area, axis).aim_for(context, part, request)
+  spec aim = aim_of(track_of(area, axis), context, part, request)
 
   require not view.line.is_held and view.line.allows(offset)
 
   claim view.miss(offset, alignment)
-    == view.miss(aim.preferred, alignment) + (offset - aim.preferred).abs()
-  claim if view.shown(offset) >= view.shown(aim.first) {
-    view.shortfall(offset) == view.shortfall(aim.first) + aim.room_lost(offset)
+    == view.miss(aim.aligned, alignment) + (offset - aim.aligned).abs()
+  claim if view.shown(offset) >= view.shown(aim.roomiest.first) {
+    view.shortfall(offset) == view.shortfall(aim.roomiest.first) + aim.roomiest.distance_to(offset)
   }
 }
 
@@ -261,12 +265,12 @@ proof fn track_meets_its_aim(
 ) {
   spec alignment = request.alignment
   spec view = view_from(area, axis, context, part, request)
-  spec aim = track_of(area, axis).aim_for(context, part, request)
+  spec aim = aim_of(track_of(area, axis), context, part, request)
   spec landed = track_of(area, axis).offset_for(context, part, request)
 
   require not view.line.is_held and view.line.allows(rival)
 
-  claim view.shown(landed) >= view.shown(aim.first)
+  claim view.shown(landed) >= view.shown(aim.roomiest.first)
     or (alignment == :nearest and landed == view.line.current())
   claim if view.shown(rival) >= view.shown(landed)
       and (view.heeds(rival, alignment) or not view.heeds(landed, alignment)) {
