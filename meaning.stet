@@ -1,7 +1,7 @@
-// The terms that proved.stet uses for its rules about one axis. They only read the fields that a
+// The terms that proved.stet uses for its rules. They only read the fields that a
 // caller fills in. They must call none of the package's code, or a slip there would change the
 // rules along with it.
-import ./intoview { Alignment, Area, Coordinate, Insets, Point, Rect }
+import ./intoview { Alignment, Area, Coordinate, Insets, Point, Rect, Visibility }
 
 pub type Axis = x | y
 
@@ -131,6 +131,32 @@ pub spec fn is_clear(
 
   line.uncovered.contains(drawn)
     and is_clear(areas, offsets, axis, i + 1, drawn.moved(line.position))
+}
+
+// Says that a rectangle is in view along both axes, at the offsets that the areas have.
+pub spec fn can_be_seen(areas: [Area], rect: Rect) -> Bool {
+  offsets = areas.map(area => area.offset)
+  is_in_view(areas, offsets, :x, 0, stretch_of(rect, :x))
+    and is_in_view(areas, offsets, :y, 0, stretch_of(rect, :y))
+}
+
+// A piece has some width and height, unless the rectangle that it's from has none.
+pub spec fn is_piece_of(piece: Rect, rect: Rect) -> Bool {
+  rect.x <= piece.x
+    and piece.x + piece.width <= rect.x + rect.width
+    and rect.y <= piece.y
+    and piece.y + piece.height <= rect.y + rect.height
+    and (piece.width > 0 or rect.width == 0)
+    and (piece.height > 0 or rect.height == 0)
+}
+
+// The width and the height of the piece that's reported as visible.
+pub spec fn size_seen(seen: Visibility, target: Rect) -> (Int, Int)? {
+  match seen {
+    :hidden => none
+    :partial(piece) => (Int(piece.width), Int(piece.height))
+    :whole => (Int(target.width), Int(target.height))
+  }
 }
 
 // How much of a stretch of area i's content some offsets draw clear of the covers of that area, and

@@ -3,61 +3,16 @@ part proofs/proved
 
 import ./chain { context_at, shortest_opening_from, part_at, offset_at, seen_from, opening_at }
 import ./intoview {
-  Alignment, Area, Insets, Point, Rect, Visibility, is_in_range, scroll_into_view, visibility,
-  with_offsets, x_request, x_span, x_track, y_request, y_span, y_track,
+  Alignment, Area, Insets, Point, Rect, is_in_range, scroll_into_view, visibility, with_offsets,
+  x_request, x_span, x_track, y_request, y_span, y_track,
 }
 import ./meaning {
-  Axis, Gaps, Stretch, View, along, also_shows_all, are_allowed, asks_for_high_edge,
-  differ_in_holds, differ_in_room, differ_in_snaps, is_clear, is_in_view, length_in_view, line_of,
-  opening_of, part_of, shortest_opening, stretch_of, view_of,
+  Axis, Gaps, Stretch, View, along, also_shows_all, are_allowed, asks_for_high_edge, can_be_seen,
+  is_piece_of, size_seen, differ_in_holds, differ_in_room, differ_in_snaps, is_clear, is_in_view,
+  length_in_view, line_of, opening_of, part_of, shortest_opening, stretch_of, view_of,
 }
 import ./span { Length, Span }
 import ./track { Aim, Context, Opening, Request, Track }
-
-// What it means to be seen, written without any of the package's code: a rectangle in the content
-// of area i is drawn clear of the covers of that area, and of each one outside it.
-spec fn is_seen(areas: [Area], i: Int, x: Int, y: Int, width: Int, height: Int) -> Bool {
-  decreases areas.size - i
-
-  area = areas.get(i) else return true
-  (frame, covered) = (area.frame, area.covered)
-  left = drawn_at(x, area.offset.x, frame.width - area.content.width, area.is_reversed_x)
-  top = drawn_at(y, area.offset.y, frame.height - area.content.height, area.is_reversed_y)
-
-  fits_between(left, width, covered.left, frame.width - covered.right)
-    and fits_between(top, height, covered.top, frame.height - covered.bottom)
-    and is_seen(areas, i + 1, frame.x + left, frame.y + top, width, height)
-}
-
-spec fn drawn_at(at: Int, offset: Int, unfilled: Int, is_reversed: Bool) -> Int {
-  if is_reversed { at + unfilled + offset } else { at - offset }
-}
-
-spec fn fits_between(at: Int, size: Int, low: Int, high: Int) -> Bool {
-  low <= at and at + size <= high
-}
-
-// It takes a whole unit of the screen to see anything. So a caret, which has no width or no height,
-// can be seen only if the unit on one side of it is.
-spec fn can_be_seen(areas: [Area], rect: Rect) -> Bool {
-  (width, height) = (max(rect.width, 1), max(rect.height, 1))
-  (left, top) = (rect.x + rect.width - width, rect.y + rect.height - height)
-
-  is_seen(areas, 0, rect.x, rect.y, width, height)
-    or is_seen(areas, 0, left, rect.y, width, height)
-    or is_seen(areas, 0, rect.x, top, width, height)
-    or is_seen(areas, 0, left, top, width, height)
-}
-
-// A piece has some width and height, unless the rectangle that it's from has none.
-spec fn is_piece_of(piece: Rect, rect: Rect) -> Bool {
-  rect.x <= piece.x
-    and piece.x + piece.width <= rect.x + rect.width
-    and rect.y <= piece.y
-    and piece.y + piece.height <= rect.y + rect.height
-    and (piece.width > 0 or rect.width == 0)
-    and (piece.height > 0 or rect.height == 0)
-}
 
 // A piece of the target is reported as visible exactly when it can be seen.
 pub proof fn visibility_is_true(areas: [Area], target: Rect, piece: Rect) {
@@ -73,35 +28,20 @@ pub proof fn visibility_is_true(areas: [Area], target: Rect, piece: Rect) {
     is_piece_of(visible, target) and visible != target
   }
 
-  (width, height) = (max(piece.width, 1), max(piece.height, 1))
-  (left, top) = (piece.x + piece.width - width, piece.y + piece.height - height)
-  seen_on_both_axes(areas, 0, piece.x, piece.y, width, height)
-  seen_on_both_axes(areas, 0, left, piece.y, width, height)
-  seen_on_both_axes(areas, 0, piece.x, top, width, height)
-  seen_on_both_axes(areas, 0, left, top, width, height)
-}
-
-spec fn span_contains(seen: Span?, at: Int, size: Int) -> Bool {
-  seen is some(span) and span.low <= at and at + size <= span.high
-}
-
-proof fn seen_on_both_axes(areas: [Area], i: Int, x: Int, y: Int, width: Int, height: Int) {
-  require 0 <= i <= areas.size and width > 0 and height > 0
-  require span_contains(span.everywhere, x, width) and span_contains(span.everywhere, y, height)
-  decreases areas.size - i
-
-  claim is_seen(areas, i, x, y, width, height)
-    == (span_contains(seen_from(areas.map(x_track), i), x, width)
-      and span_contains(seen_from(areas.map(y_track), i), y, height))
-
-  if areas.get(i) is some(area) {
-    (frame, covered) = (area.frame, area.covered)
-    left = drawn_at(x, area.offset.x, frame.width - area.content.width, area.is_reversed_x)
-    top = drawn_at(y, area.offset.y, frame.height - area.content.height, area.is_reversed_y)
-    if fits_between(left, width, 0, frame.width) and fits_between(top, height, 0, frame.height) {
-      seen_on_both_axes(areas, i + 1, frame.x + left, frame.y + top, width, height)
-    }
-  }
+  in_view_is_seen(
+    areas,
+    areas.map(area => area.offset),
+    :x,
+    areas.map(x_track),
+    stretch_of(piece, :x),
+  )
+  in_view_is_seen(
+    areas,
+    areas.map(area => area.offset),
+    :y,
+    areas.map(y_track),
+    stretch_of(piece, :y),
+  )
 }
 
 // Asking again gives the same offsets, in every alignment.
@@ -169,8 +109,7 @@ pub proof fn nearest_leaves_its_axis_alone(
 
   claim every i in 0..areas.size { along(after[i], axis) == along(before[i], axis) }
 
-  units = clear_units(areas, before, axis, 0, stretch_of(target, axis))
-  clear_is_seen(areas, before, axis, tracks_of(areas, axis), 0, units)
+  in_view_is_seen(areas, before, axis, tracks_of(areas, axis), stretch_of(target, axis))
   chain.stays(tracks_of(areas, axis), span_of(target, axis), request_of(:nearest, room, axis), 0)
 }
 
@@ -521,9 +460,8 @@ pub proof fn asked_edge_is_in_view(
   scrolled = tracks_of(with_offsets(areas, offsets), axis)
   moved = tracks_of(with_offsets(areas, other), axis)
   request = request_of(alignment, room, axis)
-  clear_is_seen(areas, other, axis, moved, 0, clear_units(areas, other, axis, 0, edge))
-  clear_is_seen(areas, offsets, axis, scrolled, 0, edge.units(:before))
-  clear_is_seen(areas, offsets, axis, scrolled, 0, edge.units(:after))
+  in_view_is_seen(areas, other, axis, moved, edge)
+  in_view_is_seen(areas, offsets, axis, scrolled, edge)
   if edge.low == edge.high {
     chain.shows_the_most(tracks, scrolled, moved, span_of(target, axis), request)
   } else {
@@ -566,14 +504,6 @@ pub proof fn snaps_hide_no_edge(
     request_of(if axis == :x { horizontal } else { vertical }, room, axis),
     0,
   )
-}
-
-spec fn size_seen(seen: Visibility, target: Rect) -> (Int, Int)? {
-  match seen {
-    :hidden => none
-    :partial(piece) => (Int(piece.width), Int(piece.height))
-    :whole => (Int(target.width), Int(target.height))
-  }
 }
 
 // Room never costs any of the target. As wide and as tall a piece is visible with any other room in

@@ -40,6 +40,10 @@ spec fn are_placed(areas: [Area], offsets: [Point], axis: Axis, tracks: [Track])
   }
 }
 
+spec fn span_contains(bounds: Span?, stretch: Stretch) -> Bool {
+  bounds is some(it) and it.low <= stretch.low and stretch.high <= it.high
+}
+
 proof fn clear_is_seen(
   areas: [Area],
   offsets: [Point],
@@ -49,12 +53,10 @@ proof fn clear_is_seen(
   stretch: Stretch,
 ) {
   require are_placed(areas, offsets, axis, tracks) and 0 <= i <= areas.size
-  require stretch.low < stretch.high
-    and span_contains(span.everywhere, stretch.low, stretch.high - stretch.low)
+  require stretch.low < stretch.high and span_contains(span.everywhere, stretch)
   decreases areas.size - i
 
-  claim is_clear(areas, offsets, axis, i, stretch)
-    == span_contains(seen_from(tracks, i), stretch.low, stretch.high - stretch.low)
+  claim is_clear(areas, offsets, axis, i, stretch) == span_contains(seen_from(tracks, i), stretch)
 
   if i < areas.size {
     line = line_of(areas[i], axis)
@@ -63,6 +65,26 @@ proof fn clear_is_seen(
       clear_is_seen(areas, offsets, axis, tracks, i + 1, drawn.moved(line.position))
     }
   }
+}
+
+proof fn in_view_is_seen(
+  areas: [Area],
+  offsets: [Point],
+  axis: Axis,
+  tracks: [Track],
+  stretch: Stretch,
+) {
+  spec before = stretch.units(:before)
+  spec after = stretch.units(:after)
+
+  require are_placed(areas, offsets, axis, tracks)
+  require span_contains(span.everywhere, before) and span_contains(span.everywhere, after)
+
+  claim is_in_view(areas, offsets, axis, 0, stretch)
+    == (span_contains(seen_from(tracks, 0), before) or span_contains(seen_from(tracks, 0), after))
+
+  clear_is_seen(areas, offsets, axis, tracks, 0, before)
+  clear_is_seen(areas, offsets, axis, tracks, 0, after)
 }
 
 proof fn length_is_seen(
@@ -74,8 +96,7 @@ proof fn length_is_seen(
   stretch: Stretch,
 ) {
   require are_placed(areas, offsets, axis, tracks) and 0 <= i <= areas.size
-  require stretch.low <= stretch.high
-    and span_contains(span.everywhere, stretch.low, stretch.high - stretch.low)
+  require stretch.low <= stretch.high and span_contains(span.everywhere, stretch)
   decreases areas.size - i
 
   claim length_in_view(areas, offsets, axis, i, stretch)
