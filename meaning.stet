@@ -5,6 +5,19 @@ import ./intoview { Alignment, Area, Coordinate, Insets, Point, Rect, Visibility
 
 pub type Axis = x | y
 
+// The arguments of one call of `scroll_into_view`.
+pub data Call {
+  areas: List<Area>,
+  target: Rect,
+  horizontal: Alignment,
+  vertical: Alignment,
+  room: Insets,
+}
+
+pub spec fn Call.alignment(self, axis: Axis) -> Alignment {
+  if axis == :x { @horizontal } else { @vertical }
+}
+
 pub spec fn along(point: Point, axis: Axis) -> Int {
   if axis == :x { point.x } else { point.y }
 }
@@ -331,19 +344,13 @@ pub spec data View {
 
 // It's none if area i has no opening, or the areas inside it show nothing. It doesn't depend on the
 // area's own offset.
-pub spec fn view_of(
-  areas: [Area],
-  offsets: [Point],
-  axis: Axis,
-  target: Rect,
-  room: Insets,
-  i: Int,
-) -> View? {
+pub spec fn view_of(call: Call, offsets: [Point], axis: Axis, i: Int) -> View? {
+  areas = call.areas
   View {
     line: line_of(try areas.get(i), axis),
     opening: try opening_of(areas, axis, i),
-    part: try part_of(areas, offsets, axis, stretch_of(target, axis), i),
-    room: room_of(try areas.get(i), room, axis),
+    part: try part_of(areas, offsets, axis, stretch_of(call.target, axis), i),
+    room: room_of(try areas.get(i), call.room, axis),
     is_innermost_reversed: is_innermost_reversed(areas, axis),
     shortest_outer_opening: shortest_opening(areas, axis, i + 1),
   }

@@ -3,16 +3,21 @@ part proofs/proved
 
 import ./chain { context_at, shortest_opening_from, part_at, offset_at, seen_from, opening_at }
 import ./intoview {
-  Alignment, Area, Insets, Point, Rect, is_in_range, scroll_into_view, visibility, with_offsets,
-  x_request, x_span, x_track, y_request, y_span, y_track,
+  Alignment, Area, Insets, Outcome, Point, Rect, is_in_range, scroll_into_view, visibility,
+  with_offsets, x_request, x_span, x_track, y_request, y_span, y_track,
 }
 import ./meaning {
-  Axis, Gaps, Stretch, View, along, also_shows_all, are_allowed, asks_for_high_edge, can_be_seen,
-  is_piece_of, size_seen, differ_in_holds, differ_in_room, differ_in_snaps, is_clear, is_in_view,
-  length_in_view, line_of, opening_of, part_of, shortest_opening, stretch_of, view_of,
+  Axis, Call, Gaps, Stretch, View, along, also_shows_all, are_allowed, asks_for_high_edge,
+  can_be_seen, is_piece_of, size_seen, differ_in_holds, differ_in_room, differ_in_snaps, is_clear,
+  is_in_view, length_in_view, line_of, opening_of, part_of, shortest_opening, stretch_of, view_of,
 }
 import ./span { Length, Span }
 import ./track { Aim, Context, Opening, Request, Track }
+
+// Most of the rules are about this call, with any arguments at all.
+spec fn outcome_of(call: Call) -> Outcome {
+  scroll_into_view(call.areas, call.target, call.horizontal, call.vertical, call.room)
+}
 
 // A piece of the target is reported as visible exactly when it can be seen.
 pub proof fn visibility_is_true(areas: [Area], target: Rect, piece: Rect) {
@@ -45,33 +50,27 @@ pub proof fn visibility_is_true(areas: [Area], target: Rect, piece: Rect) {
 }
 
 // Asking again gives the same offsets, in every alignment.
-pub proof fn asking_twice_changes_nothing(
-  areas: [Area],
-  target: Rect,
-  horizontal: Alignment,
-  vertical: Alignment,
-  room: Insets,
-) {
-  spec first = scroll_into_view(areas, target, horizontal, vertical, room)
-  spec scrolled = with_offsets(areas, first.offsets)
+pub proof fn asking_twice_changes_nothing(call: Call) {
+  spec first = outcome_of(call)
+  spec scrolled = with_offsets(call.areas, first.offsets)
 
-  claim scroll_into_view(scrolled, target, horizontal, vertical, room).offsets == first.offsets
+  claim outcome_of(Call { ..call, areas: scrolled }).offsets == first.offsets
 
-  prove every i in 0..areas.size {
-    scroll_into_view(scrolled, target, horizontal, vertical, room).offsets[i] == first.offsets[i]
+  prove every i in 0..call.areas.size {
+    outcome_of(Call { ..call, areas: scrolled }).offsets[i] == first.offsets[i]
   } by {
     chain.settles(
-      areas.map(x_track),
+      call.areas.map(x_track),
       scrolled.map(x_track),
-      x_span(target),
-      x_request(horizontal, room),
+      x_span(call.target),
+      x_request(call.horizontal, call.room),
       i,
     )
     chain.settles(
-      areas.map(y_track),
+      call.areas.map(y_track),
       scrolled.map(y_track),
-      y_span(target),
-      y_request(vertical, room),
+      y_span(call.target),
+      y_request(call.vertical, call.room),
       i,
     )
   }
@@ -92,79 +91,70 @@ pub proof fn visible_target_moves_nothing(areas: [Area], target: Rect, room: Ins
 
 // Nearest mode on one axis leaves that axis alone if the target is in view along it, whatever the
 // other axis shows, and however that one is aligned.
-pub proof fn nearest_leaves_its_axis_alone(
-  areas: [Area],
-  target: Rect,
-  horizontal: Alignment,
-  vertical: Alignment,
-  room: Insets,
-  axis: Axis,
-) {
-  spec before = areas.map(area => area.offset)
-  spec after = scroll_into_view(areas, target, horizontal, vertical, room).offsets
+pub proof fn nearest_leaves_its_axis_alone(call: Call, axis: Axis) {
+  spec before = call.areas.map(area => area.offset)
+  spec after = outcome_of(call).offsets
 
-  require (if axis == :x { horizontal } else { vertical }) == :nearest
-  require are_allowed(areas, before, axis)
-  require is_in_view(areas, before, axis, 0, stretch_of(target, axis))
+  require call.alignment(axis) == :nearest
+  require are_allowed(call.areas, before, axis)
+  require is_in_view(call.areas, before, axis, 0, stretch_of(call.target, axis))
 
-  claim every i in 0..areas.size { along(after[i], axis) == along(before[i], axis) }
+  claim every i in 0..call.areas.size { along(after[i], axis) == along(before[i], axis) }
 
-  in_view_is_seen(areas, before, axis, tracks_of(areas, axis), stretch_of(target, axis))
-  chain.stays(tracks_of(areas, axis), span_of(target, axis), request_of(:nearest, room, axis), 0)
+  in_view_is_seen(
+    call.areas,
+    before,
+    axis,
+    tracks_of(call.areas, axis),
+    stretch_of(call.target, axis),
+  )
+  chain.stays(
+    tracks_of(call.areas, axis),
+    span_of(call.target, axis),
+    request_of(:nearest, call.room, axis),
+    0,
+  )
 }
 
 // If some of the target is in view along an axis, nearest mode moves nothing on it, or else shows
 // more. So it never loses the reader's place when no offsets would show more.
-pub proof fn nearest_only_moves_to_show_more(
-  areas: [Area],
-  target: Rect,
-  horizontal: Alignment,
-  vertical: Alignment,
-  room: Insets,
-  axis: Axis,
-  before: [Point],
-) {
-  spec after = scroll_into_view(areas, target, horizontal, vertical, room).offsets
-  spec seen = length_in_view(areas, before, axis, 0, stretch_of(target, axis))
+pub proof fn nearest_only_moves_to_show_more(call: Call, axis: Axis, before: [Point]) {
+  spec after = outcome_of(call).offsets
+  spec seen = length_in_view(call.areas, before, axis, 0, stretch_of(call.target, axis))
 
-  require (if axis == :x { horizontal } else { vertical }) == :nearest
-  require before.size == areas.size
-    and every i in 0..areas.size { along(before[i], axis) == line_of(areas[i], axis).current() }
+  require call.alignment(axis) == :nearest
+  require before.size == call.areas.size and every i in 0..call.areas.size {
+    along(before[i], axis) == line_of(call.areas[i], axis).current()
+  }
+
   require seen > 0
 
-  claim length_in_view(areas, after, axis, 0, stretch_of(target, axis)) > seen
-    or every i in 0..areas.size { along(after[i], axis) == along(before[i], axis) }
+  claim length_in_view(call.areas, after, axis, 0, stretch_of(call.target, axis)) > seen
+    or every i in 0..call.areas.size { along(after[i], axis) == along(before[i], axis) }
 
-  tracks = tracks_of(areas, axis)
-  resting = tracks_of(with_offsets(areas, before), axis)
-  scrolled = tracks_of(with_offsets(areas, after), axis)
-  request = request_of(:nearest, room, axis)
-  length_is_seen(areas, before, axis, resting, 0, stretch_of(target, axis))
-  length_is_seen(areas, after, axis, scrolled, 0, stretch_of(target, axis))
-  if areas.size > 0 {
-    if chain.could_show(tracks, span_of(target, axis), seen + 1, 0) {
-      chain.keeps_size(tracks, scrolled, span_of(target, axis), request, seen + 1, 0)
+  tracks = tracks_of(call.areas, axis)
+  resting = tracks_of(with_offsets(call.areas, before), axis)
+  scrolled = tracks_of(with_offsets(call.areas, after), axis)
+  request = request_of(:nearest, call.room, axis)
+  length_is_seen(call.areas, before, axis, resting, 0, stretch_of(call.target, axis))
+  length_is_seen(call.areas, after, axis, scrolled, 0, stretch_of(call.target, axis))
+  if call.areas.size > 0 {
+    if chain.could_show(tracks, span_of(call.target, axis), seen + 1, 0) {
+      chain.keeps_size(tracks, scrolled, span_of(call.target, axis), request, seen + 1, 0)
     } else {
-      chain.keeps_place(tracks, resting, span_of(target, axis), request, seen, 0)
+      chain.keeps_place(tracks, resting, span_of(call.target, axis), request, seen, 0)
     }
   }
 }
 
 // No offsets that are in range and keep the holds show more of the target, in width or in height.
 // So if any show all of it, then no snap point, cover or alignment keeps it from being shown.
-pub proof fn no_offsets_show_more(
-  areas: [Area],
-  target: Rect,
-  horizontal: Alignment,
-  vertical: Alignment,
-  room: Insets,
-  other: [Point],
-) {
-  require are_allowed(areas, other, :x) and are_allowed(areas, other, :y)
+pub proof fn no_offsets_show_more(call: Call, other: [Point]) {
+  require are_allowed(call.areas, other, :x) and are_allowed(call.areas, other, :y)
 
-  spec outcome = scroll_into_view(areas, target, horizontal, vertical, room)
+  spec outcome = outcome_of(call)
 
-  claim match visibility(with_offsets(areas, other), target) {
+  claim match visibility(with_offsets(call.areas, other), call.target) {
     :hidden => true
     :partial(rival) => outcome.visibility == :whole
       or (outcome.visibility is :partial(piece)
@@ -173,167 +163,124 @@ pub proof fn no_offsets_show_more(
     :whole => outcome.visibility == :whole
   }
 
-  scrolled = with_offsets(areas, outcome.offsets)
-  moved = with_offsets(areas, other)
+  scrolled = with_offsets(call.areas, outcome.offsets)
+  moved = with_offsets(call.areas, other)
   chain.shows_the_most(
-    areas.map(x_track),
+    call.areas.map(x_track),
     scrolled.map(x_track),
     moved.map(x_track),
-    x_span(target),
-    x_request(horizontal, room),
+    x_span(call.target),
+    x_request(call.horizontal, call.room),
   )
   chain.shows_the_most(
-    areas.map(y_track),
+    call.areas.map(y_track),
     scrolled.map(y_track),
     moved.map(y_track),
-    y_span(target),
-    y_request(vertical, room),
+    y_span(call.target),
+    y_request(call.vertical, call.room),
   )
 }
 
 // Each area shows as much as any offset that it allows would, or else comes as near as it can. One
 // that has nothing to show, or nowhere to show it, stays where it is. In nearest mode, so does one
 // that already shows enough to fill the shortest opening outside it.
-pub proof fn each_area_shows_the_most(
-  areas: [Area],
-  target: Rect,
-  horizontal: Alignment,
-  vertical: Alignment,
-  room: Insets,
-  axis: Axis,
-  i: Int,
-  rival: Int,
-) {
-  require 0 <= i < areas.size and line_of(areas[i], axis).allows(rival)
+pub proof fn each_area_shows_the_most(call: Call, axis: Axis, i: Int, rival: Int) {
+  require 0 <= i < call.areas.size and line_of(call.areas[i], axis).allows(rival)
 
-  spec offsets = scroll_into_view(areas, target, horizontal, vertical, room).offsets
+  spec offsets = outcome_of(call).offsets
   spec landed = along(offsets[i], axis)
-  spec alignment = if axis == :x { horizontal } else { vertical }
+  spec alignment = call.alignment(axis)
 
-  claim if view_of(areas, offsets, axis, target, room, i) is some(view)
+  claim if view_of(call, offsets, axis, i) is some(view)
       and not (alignment == :nearest and view.shows_enough()) {
     view.shown(landed) >= view.shown(rival)
   } else {
-    landed == line_of(areas[i], axis).current()
+    landed == line_of(call.areas[i], axis).current()
   }
 
-  lands_as_its_track(areas, target, horizontal, vertical, room, axis, i)
+  lands_as_its_track(call, axis, i)
 }
 
 // If a snap point that the area heeds would show as much, it lands on one that it heeds, unless
 // it's held or nearest mode leaves it alone. Where nothing can be shown, a snap point only counts
 // if it comes as near as the area can.
-pub proof fn each_area_snaps(
-  areas: [Area],
-  target: Rect,
-  horizontal: Alignment,
-  vertical: Alignment,
-  room: Insets,
-  axis: Axis,
-  i: Int,
-  snap: Int,
-) {
-  require 0 <= i < areas.size and line_of(areas[i], axis).snaps_at(snap)
-  require line_of(areas[i], axis).allows(snap)
+pub proof fn each_area_snaps(call: Call, axis: Axis, i: Int, snap: Int) {
+  require 0 <= i < call.areas.size and line_of(call.areas[i], axis).snaps_at(snap)
+  require line_of(call.areas[i], axis).allows(snap)
 
-  spec offsets = scroll_into_view(areas, target, horizontal, vertical, room).offsets
+  spec offsets = outcome_of(call).offsets
   spec landed = along(offsets[i], axis)
-  spec alignment = if axis == :x { horizontal } else { vertical }
+  spec alignment = call.alignment(axis)
 
-  claim if view_of(areas, offsets, axis, target, room, i) is some(view)
+  claim if view_of(call, offsets, axis, i) is some(view)
       and view.heeds(snap, alignment)
       and view.shown(snap) >= view.shown(landed) {
     view.heeds(landed, alignment) or (alignment == :nearest and landed == view.line.current())
   }
 
-  lands_as_its_track(areas, target, horizontal, vertical, room, axis, i)
-  request = request_of(alignment, room, axis)
-  if context_at(tracks_of(areas, axis), i) is some(context)
-      and part_at(tracks_of(areas, axis), span_of(target, axis), request, i) is some(part) {
-    track_snaps(areas[i], axis, context, part, request, snap)
+  lands_as_its_track(call, axis, i)
+  request = request_of(alignment, call.room, axis)
+  if context_at(tracks_of(call.areas, axis), i) is some(context)
+      and part_at(tracks_of(call.areas, axis), span_of(call.target, axis), request, i)
+        is some(part) {
+    track_snaps(call.areas[i], axis, context, part, request, snap)
   }
 }
 
 // The same from the user's side, with no openings: an area never scrolls to rest between snap
 // points when one of them would let the whole target be seen.
-pub proof fn no_good_snap_is_missed(
-  areas: [Area],
-  target: Rect,
-  horizontal: Alignment,
-  vertical: Alignment,
-  room: Insets,
-  axis: Axis,
-  i: Int,
-  other: [Point],
-) {
-  require 0 <= i < areas.size
+pub proof fn no_good_snap_is_missed(call: Call, axis: Axis, i: Int, other: [Point]) {
+  require 0 <= i < call.areas.size
 
-  spec offsets = scroll_into_view(areas, target, horizontal, vertical, room).offsets
+  spec offsets = outcome_of(call).offsets
   spec landed = along(offsets[i], axis)
-  spec alignment = if axis == :x { horizontal } else { vertical }
-  spec line = line_of(areas[i], axis)
+  spec alignment = call.alignment(axis)
+  spec line = line_of(call.areas[i], axis)
 
-  claim if also_shows_all(areas, offsets, other, axis, target, i)
+  claim if also_shows_all(call.areas, offsets, other, axis, call.target, i)
       and line.snaps_at(along(other[i], axis)) {
     line.snaps_at(landed) or (alignment == :nearest and landed == line.current())
   } by {
-    other_shows_the_part(areas, offsets, other, axis, target, room, i)
-    each_area_snaps(areas, target, horizontal, vertical, room, axis, i, along(other[i], axis))
+    other_shows_the_part(call, offsets, other, axis, i)
+    each_area_snaps(call, axis, i, along(other[i], axis))
   }
 }
 
 // Each area falls short of the room by as little as it may, unless nearest mode leaves it alone. On
 // a snap point that it heeds, that's the least of those that show as much. Otherwise it's the least
 // of all the offsets that do.
-pub proof fn each_area_leaves_the_most_room(
-  areas: [Area],
-  target: Rect,
-  horizontal: Alignment,
-  vertical: Alignment,
-  room: Insets,
-  axis: Axis,
-  i: Int,
-  rival: Int,
-) {
-  require 0 <= i < areas.size and line_of(areas[i], axis).allows(rival)
+pub proof fn each_area_leaves_the_most_room(call: Call, axis: Axis, i: Int, rival: Int) {
+  require 0 <= i < call.areas.size and line_of(call.areas[i], axis).allows(rival)
 
-  spec offsets = scroll_into_view(areas, target, horizontal, vertical, room).offsets
+  spec offsets = outcome_of(call).offsets
   spec landed = along(offsets[i], axis)
-  spec alignment = if axis == :x { horizontal } else { vertical }
+  spec alignment = call.alignment(axis)
 
-  claim if view_of(areas, offsets, axis, target, room, i) is some(view)
+  claim if view_of(call, offsets, axis, i) is some(view)
       and view.shown(rival) >= view.shown(landed)
       and (view.heeds(rival, alignment) or not view.heeds(landed, alignment)) {
     view.shortfall(landed) <= view.shortfall(rival)
       or (alignment == :nearest and landed == view.line.current())
   }
 
-  lands_as_its_track(areas, target, horizontal, vertical, room, axis, i)
-  request = request_of(alignment, room, axis)
-  if context_at(tracks_of(areas, axis), i) is some(context)
-      and part_at(tracks_of(areas, axis), span_of(target, axis), request, i) is some(part) {
-    track_is_aligned(areas[i], axis, context, part, request, rival)
+  lands_as_its_track(call, axis, i)
+  request = request_of(alignment, call.room, axis)
+  if context_at(tracks_of(call.areas, axis), i) is some(context)
+      and part_at(tracks_of(call.areas, axis), span_of(call.target, axis), request, i)
+        is some(part) {
+    track_is_aligned(call.areas[i], axis, context, part, request, rival)
   }
 }
 
 // Each area lands as close to what the alignment asks for as it may without giving up room. With
 // the rules above, that leaves it just one offset.
-pub proof fn each_area_is_aligned(
-  areas: [Area],
-  target: Rect,
-  horizontal: Alignment,
-  vertical: Alignment,
-  room: Insets,
-  axis: Axis,
-  i: Int,
-  rival: Int,
-) {
-  require 0 <= i < areas.size and line_of(areas[i], axis).allows(rival)
+pub proof fn each_area_is_aligned(call: Call, axis: Axis, i: Int, rival: Int) {
+  require 0 <= i < call.areas.size and line_of(call.areas[i], axis).allows(rival)
 
-  spec offsets = scroll_into_view(areas, target, horizontal, vertical, room).offsets
+  spec offsets = outcome_of(call).offsets
   spec landed = along(offsets[i], axis)
-  spec alignment = if axis == :x { horizontal } else { vertical }
-  spec found = view_of(areas, offsets, axis, target, room, i)
+  spec alignment = call.alignment(axis)
+  spec found = view_of(call, offsets, axis, i)
 
   // On a snap point that it heeds, it's the closest of those that show as much and fall no
   // shorter of the room. Otherwise it's the closest of all the offsets that do.
@@ -358,38 +305,30 @@ pub proof fn each_area_is_aligned(
     view.shown(landed) > view.shown(view.line.current())
   }
 
-  lands_as_its_track(areas, target, horizontal, vertical, room, axis, i)
-  request = request_of(alignment, room, axis)
-  if context_at(tracks_of(areas, axis), i) is some(context)
-      and part_at(tracks_of(areas, axis), span_of(target, axis), request, i) is some(part) {
-    track_is_aligned(areas[i], axis, context, part, request, rival)
+  lands_as_its_track(call, axis, i)
+  request = request_of(alignment, call.room, axis)
+  if context_at(tracks_of(call.areas, axis), i) is some(context)
+      and part_at(tracks_of(call.areas, axis), span_of(call.target, axis), request, i)
+        is some(part) {
+    track_is_aligned(call.areas[i], axis, context, part, request, rival)
   }
 }
 
 // The same from the user's side. Take any other way for an area to show the whole target, that
 // gives up neither a snap point nor any room. It moves the area no less than nearest mode does, and
 // brings the target no closer to the edge than start or end does.
-pub proof fn no_better_landing_is_missed(
-  areas: [Area],
-  target: Rect,
-  horizontal: Alignment,
-  vertical: Alignment,
-  room: Insets,
-  axis: Axis,
-  i: Int,
-  other: [Point],
-) {
-  require 0 <= i < areas.size and other.size == areas.size
+pub proof fn no_better_landing_is_missed(call: Call, axis: Axis, i: Int, other: [Point]) {
+  require 0 <= i < call.areas.size and other.size == call.areas.size
 
-  spec offsets = scroll_into_view(areas, target, horizontal, vertical, room).offsets
+  spec offsets = outcome_of(call).offsets
   spec landed = along(offsets[i], axis)
   spec rival = along(other[i], axis)
-  spec alignment = if axis == :x { horizontal } else { vertical }
-  spec line = line_of(areas[i], axis)
-  spec gives_up_room = view_of(areas, offsets, axis, target, room, i) is some(view)
-    and view.shortfall(rival) > view.shortfall(landed)
+  spec alignment = call.alignment(axis)
+  spec line = line_of(call.areas[i], axis)
+  spec gives_up_room =
+    view_of(call, offsets, axis, i) is some(view) and view.shortfall(rival) > view.shortfall(landed)
 
-  claim if also_shows_all(areas, offsets, other, axis, target, i)
+  claim if also_shows_all(call.areas, offsets, other, axis, call.target, i)
       and (line.snaps_at(rival) or not line.snaps_at(landed))
       and not gives_up_room {
     match alignment {
@@ -399,167 +338,126 @@ pub proof fn no_better_landing_is_missed(
       :end => landed <= rival
     }
   } by {
-    other_shows_the_part(areas, offsets, other, axis, target, room, i)
-    each_area_is_aligned(areas, target, horizontal, vertical, room, axis, i, rival)
+    other_shows_the_part(call, offsets, other, axis, i)
+    each_area_is_aligned(call, axis, i, rival)
   }
 }
 
 // The rules above leave an area no choice. Where it lands meets them against any other offset, and
 // no other offset meets them against that one.
-pub proof fn each_area_has_one_offset(
-  areas: [Area],
-  target: Rect,
-  horizontal: Alignment,
-  vertical: Alignment,
-  room: Insets,
-  axis: Axis,
-  i: Int,
-  other: Int,
-) {
-  require 0 <= i < areas.size and line_of(areas[i], axis).allows(other)
+pub proof fn each_area_has_one_offset(call: Call, axis: Axis, i: Int, other: Int) {
+  require 0 <= i < call.areas.size and line_of(call.areas[i], axis).allows(other)
 
-  spec offsets = scroll_into_view(areas, target, horizontal, vertical, room).offsets
+  spec offsets = outcome_of(call).offsets
   spec landed = along(offsets[i], axis)
-  spec alignment = if axis == :x { horizontal } else { vertical }
+  spec alignment = call.alignment(axis)
 
-  claim if view_of(areas, offsets, axis, target, room, i) is some(view) {
+  claim if view_of(call, offsets, axis, i) is some(view) {
     view.meets_rules(landed, other, alignment)
       and (other == landed or not view.meets_rules(other, landed, alignment))
   } by {
-    line = line_of(areas[i], axis)
-    each_area_shows_the_most(areas, target, horizontal, vertical, room, axis, i, other)
-    each_area_leaves_the_most_room(areas, target, horizontal, vertical, room, axis, i, other)
-    each_area_is_aligned(areas, target, horizontal, vertical, room, axis, i, other)
-    if line.snaps_at(other) {
-      each_area_snaps(areas, target, horizontal, vertical, room, axis, i, other)
-    }
+    line = line_of(call.areas[i], axis)
+    each_area_shows_the_most(call, axis, i, other)
+    each_area_leaves_the_most_room(call, axis, i, other)
+    each_area_is_aligned(call, axis, i, other)
+    if line.snaps_at(other) { each_area_snaps(call, axis, i, other) }
   }
 }
 
 // Start and end bring that edge of the target into view, if any offsets that are in range and keep
 // the holds would.
-pub proof fn asked_edge_is_in_view(
-  areas: [Area],
-  target: Rect,
-  horizontal: Alignment,
-  vertical: Alignment,
-  room: Insets,
-  axis: Axis,
-  other: [Point],
-) {
-  spec alignment = if axis == :x { horizontal } else { vertical }
-  spec offsets = scroll_into_view(areas, target, horizontal, vertical, room).offsets
-  spec edge = stretch_of(target, axis).edge(asks_for_high_edge(areas, axis, alignment))
+pub proof fn asked_edge_is_in_view(call: Call, axis: Axis, other: [Point]) {
+  spec alignment = call.alignment(axis)
+  spec offsets = outcome_of(call).offsets
+  spec edge = stretch_of(call.target, axis).edge(asks_for_high_edge(call.areas, axis, alignment))
 
   require alignment is :start | :end
-  require are_allowed(areas, other, axis) and is_in_view(areas, other, axis, 0, edge)
+  require are_allowed(call.areas, other, axis) and is_in_view(call.areas, other, axis, 0, edge)
 
-  claim is_in_view(areas, offsets, axis, 0, edge)
+  claim is_in_view(call.areas, offsets, axis, 0, edge)
 
-  tracks = tracks_of(areas, axis)
-  scrolled = tracks_of(with_offsets(areas, offsets), axis)
-  moved = tracks_of(with_offsets(areas, other), axis)
-  request = request_of(alignment, room, axis)
-  in_view_is_seen(areas, other, axis, moved, edge)
-  in_view_is_seen(areas, offsets, axis, scrolled, edge)
+  tracks = tracks_of(call.areas, axis)
+  scrolled = tracks_of(with_offsets(call.areas, offsets), axis)
+  moved = tracks_of(with_offsets(call.areas, other), axis)
+  request = request_of(alignment, call.room, axis)
+  in_view_is_seen(call.areas, other, axis, moved, edge)
+  in_view_is_seen(call.areas, offsets, axis, scrolled, edge)
   if edge.low == edge.high {
-    chain.shows_the_most(tracks, scrolled, moved, span_of(target, axis), request)
+    chain.shows_the_most(tracks, scrolled, moved, span_of(call.target, axis), request)
   } else {
     chain.seen_is_reachable(tracks, moved, 0)
-    chain.keeps_edge(tracks, scrolled, span_of(target, axis), request, 0)
+    chain.keeps_edge(tracks, scrolled, span_of(call.target, axis), request, 0)
   }
 }
 
 // With start or end, snap points make no difference to which piece of the target is seen. So none
 // can leave the reader of a long target farther from the edge that was asked for.
-pub proof fn snaps_hide_no_edge(
-  areas: [Area],
-  target: Rect,
-  horizontal: Alignment,
-  vertical: Alignment,
-  room: Insets,
-  axis: Axis,
-  other: [Area],
-) {
-  require (if axis == :x { horizontal } else { vertical }) is :start | :end
-  require stretch_of(target, axis).low < stretch_of(target, axis).high
-  require differ_in_snaps(areas, other, axis)
+pub proof fn snaps_hide_no_edge(call: Call, axis: Axis, other: List<Area>) {
+  require call.alignment(axis) is :start | :end
+  require stretch_of(call.target, axis).low < stretch_of(call.target, axis).high
+  require differ_in_snaps(call.areas, other, axis)
 
-  spec outcome = scroll_into_view(areas, target, horizontal, vertical, room)
-  spec rival = scroll_into_view(other, target, horizontal, vertical, room)
+  spec outcome = outcome_of(call)
+  spec rival = outcome_of(Call { ..call, areas: other })
 
   claim outcome.visibility == rival.visibility
 
-  scrolled = with_offsets(areas, outcome.offsets)
+  scrolled = with_offsets(call.areas, outcome.offsets)
   moved = with_offsets(other, rival.offsets)
   across: Axis = if axis == :x { :y } else { :x }
-  prove tracks_of(areas, across) == tracks_of(other, across)
+  prove tracks_of(call.areas, across) == tracks_of(other, across)
   prove tracks_of(scrolled, across) == tracks_of(moved, across)
   chain.shows_alike(
-    tracks_of(areas, axis),
+    tracks_of(call.areas, axis),
     tracks_of(scrolled, axis),
     tracks_of(other, axis),
     tracks_of(moved, axis),
-    span_of(target, axis),
-    request_of(if axis == :x { horizontal } else { vertical }, room, axis),
+    span_of(call.target, axis),
+    request_of(call.alignment(axis), call.room, axis),
     0,
   )
 }
 
 // Room never costs any of the target. As wide and as tall a piece is visible with any other room in
 // the areas and the request, or with none.
-pub proof fn room_hides_nothing(
-  areas: [Area],
-  target: Rect,
-  horizontal: Alignment,
-  vertical: Alignment,
-  room: Insets,
-  other: [Area],
-  other_room: Insets,
-) {
-  require differ_in_room(areas, other)
+pub proof fn room_hides_nothing(call: Call, other: List<Area>, other_room: Insets) {
+  require differ_in_room(call.areas, other)
 
-  spec outcome = scroll_into_view(areas, target, horizontal, vertical, room)
-  spec rival = scroll_into_view(other, target, horizontal, vertical, other_room)
+  spec outcome = outcome_of(call)
+  spec rival = outcome_of(Call { ..call, areas: other, room: other_room })
 
-  claim size_seen(outcome.visibility, target) == size_seen(rival.visibility, target)
+  claim size_seen(outcome.visibility, call.target) == size_seen(rival.visibility, call.target)
 
-  no_offsets_show_more(areas, target, horizontal, vertical, room, rival.offsets)
-  no_offsets_show_more(other, target, horizontal, vertical, other_room, outcome.offsets)
-  room_is_no_cover(with_offsets(areas, rival.offsets), with_offsets(other, rival.offsets), target)
+  no_offsets_show_more(call, rival.offsets)
+  no_offsets_show_more(Call { ..call, areas: other, room: other_room }, outcome.offsets)
   room_is_no_cover(
-    with_offsets(areas, outcome.offsets),
+    with_offsets(call.areas, rival.offsets),
+    with_offsets(other, rival.offsets),
+    call.target,
+  )
+  room_is_no_cover(
+    with_offsets(call.areas, outcome.offsets),
     with_offsets(other, outcome.offsets),
-    target,
+    call.target,
   )
 }
 
 // If an offset that it allows would leave all the room that was asked for, then the area does,
 // unless it lands on a snap point or nearest mode leaves it alone.
-pub proof fn no_room_is_withheld(
-  areas: [Area],
-  target: Rect,
-  horizontal: Alignment,
-  vertical: Alignment,
-  room: Insets,
-  axis: Axis,
-  i: Int,
-  rival: Int,
-) {
-  require 0 <= i < areas.size and line_of(areas[i], axis).allows(rival)
+pub proof fn no_room_is_withheld(call: Call, axis: Axis, i: Int, rival: Int) {
+  require 0 <= i < call.areas.size and line_of(call.areas[i], axis).allows(rival)
 
-  spec offsets = scroll_into_view(areas, target, horizontal, vertical, room).offsets
+  spec offsets = outcome_of(call).offsets
   spec landed = along(offsets[i], axis)
-  spec alignment = if axis == :x { horizontal } else { vertical }
+  spec alignment = call.alignment(axis)
 
-  claim if view_of(areas, offsets, axis, target, room, i) is some(view)
-      and view.leaves_all_room(rival) {
+  claim if view_of(call, offsets, axis, i) is some(view) and view.leaves_all_room(rival) {
     view.leaves_all_room(landed)
       or view.line.snaps_at(landed)
       or (alignment == :nearest and landed == view.line.current())
   } by {
-    each_area_shows_the_most(areas, target, horizontal, vertical, room, axis, i, rival)
-    each_area_leaves_the_most_room(areas, target, horizontal, vertical, room, axis, i, rival)
+    each_area_shows_the_most(call, axis, i, rival)
+    each_area_leaves_the_most_room(call, axis, i, rival)
   }
 }
 
@@ -574,41 +472,25 @@ pub proof fn no_room_changes_no_rule(view: View, offset: Int) {
 
 // No target, alignment, snap point or room moves an area along an axis that's held. If it was out
 // of range, it's only pulled in.
-pub proof fn held_area_stays(
-  areas: [Area],
-  target: Rect,
-  horizontal: Alignment,
-  vertical: Alignment,
-  room: Insets,
-  axis: Axis,
-  i: Int,
-) {
-  require 0 <= i < areas.size and line_of(areas[i], axis).is_held
+pub proof fn held_area_stays(call: Call, axis: Axis, i: Int) {
+  require 0 <= i < call.areas.size and line_of(call.areas[i], axis).is_held
 
-  spec line = line_of(areas[i], axis)
-  spec landed = along(scroll_into_view(areas, target, horizontal, vertical, room).offsets[i], axis)
+  spec line = line_of(call.areas[i], axis)
+  spec landed = along(outcome_of(call).offsets[i], axis)
 
   claim landed == line.current()
   claim if 0 <= line.offset <= line.last_offset() { landed == line.offset }
 }
 
 // Holding areas on one axis changes no offset on the other.
-pub proof fn holds_leave_the_other_axis_alone(
-  areas: [Area],
-  target: Rect,
-  horizontal: Alignment,
-  vertical: Alignment,
-  room: Insets,
-  axis: Axis,
-  other: [Area],
-) {
-  require differ_in_holds(areas, other, axis)
+pub proof fn holds_leave_the_other_axis_alone(call: Call, axis: Axis, other: List<Area>) {
+  require differ_in_holds(call.areas, other, axis)
 
-  spec offsets = scroll_into_view(areas, target, horizontal, vertical, room).offsets
-  spec rival = scroll_into_view(other, target, horizontal, vertical, room).offsets
+  spec offsets = outcome_of(call).offsets
+  spec rival = outcome_of(Call { ..call, areas: other }).offsets
   spec across = if axis == :x { Axis.y } else { Axis.x }
 
-  claim every i in 0..areas.size { along(offsets[i], across) == along(rival[i], across) }
+  claim every i in 0..call.areas.size { along(offsets[i], across) == along(rival[i], across) }
 
-  prove tracks_of(areas, across) == tracks_of(other, across)
+  prove tracks_of(call.areas, across) == tracks_of(other, across)
 }

@@ -192,34 +192,26 @@ spec fn view_from(area: Area, axis: Axis, context: Context, part: Span, request:
 }
 
 // Reduces a rule about one area of a chain to a rule about `Track.offset_for`.
-proof fn lands_as_its_track(
-  areas: [Area],
-  target: Rect,
-  horizontal: Alignment,
-  vertical: Alignment,
-  room: Insets,
-  axis: Axis,
-  i: Int,
-) {
-  require 0 <= i < areas.size
+proof fn lands_as_its_track(call: Call, axis: Axis, i: Int) {
+  require 0 <= i < call.areas.size
 
-  spec offsets = scroll_into_view(areas, target, horizontal, vertical, room).offsets
-  spec request = request_of(if axis == :x { horizontal } else { vertical }, room, axis)
-  spec tracks = tracks_of(areas, axis)
+  spec offsets = outcome_of(call).offsets
+  spec request = request_of(call.alignment(axis), call.room, axis)
+  spec tracks = tracks_of(call.areas, axis)
 
   claim if context_at(tracks, i) is some(context)
-      and part_at(tracks, span_of(target, axis), request, i) is some(part) {
-    view_of(areas, offsets, axis, target, room, i)
-        == view_from(areas[i], axis, context, part, request)
-      and along(offsets[i], axis) == track_of(areas[i], axis).offset_for(context, part, request)
+      and part_at(tracks, span_of(call.target, axis), request, i) is some(part) {
+    view_of(call, offsets, axis, i) == view_from(call.areas[i], axis, context, part, request)
+      and along(offsets[i], axis)
+        == track_of(call.areas[i], axis).offset_for(context, part, request)
   } else {
-    view_of(areas, offsets, axis, target, room, i) is none
-      and along(offsets[i], axis) == line_of(areas[i], axis).current()
+    view_of(call, offsets, axis, i) is none
+      and along(offsets[i], axis) == line_of(call.areas[i], axis).current()
   }
 
-  openings_agree(areas, axis, i)
-  shortest_openings_agree(areas, axis, i + 1)
-  parts_agree(areas, offsets, axis, target, request, i)
+  openings_agree(call.areas, axis, i)
+  shortest_openings_agree(call.areas, axis, i + 1)
+  parts_agree(call.areas, offsets, axis, call.target, request, i)
 }
 
 proof fn snaps_alike(area: Area, axis: Axis, offset: Int) {
@@ -360,25 +352,20 @@ proof fn clear_is_in_opening(areas: [Area], other: [Point], axis: Axis, i: Int, 
 
 // If other offsets show the whole target, then all of it arrives at area i, and they put it in that
 // area's opening.
-proof fn other_shows_the_part(
-  areas: [Area],
-  offsets: [Point],
-  other: [Point],
-  axis: Axis,
-  target: Rect,
-  room: Insets,
-  i: Int,
-) {
+proof fn other_shows_the_part(call: Call, offsets: [Point], other: [Point], axis: Axis, i: Int) {
+  spec areas = call.areas
+  spec target = call.target
+
   require also_shows_all(areas, offsets, other, axis, target, i)
   decreases i
 
-  claim view_of(areas, offsets, axis, target, room, i) is some(view)
+  claim view_of(call, offsets, axis, i) is some(view)
     and view.part.low <= view.part.high
     and view.shown(along(other[i], axis)) == view.part.high - view.part.low
     and is_in_view(areas, other, axis, i, view.part)
 
   if i > 0 {
-    other_shows_the_part(areas, offsets, other, axis, target, room, i - 1)
+    other_shows_the_part(call, offsets, other, axis, i - 1)
     if part_of(areas, offsets, axis, stretch_of(target, axis), i - 1) is some(inner) {
       clear_is_in_opening(areas, other, axis, i - 1, clear_units(areas, other, axis, i - 1, inner))
     }
