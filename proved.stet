@@ -198,7 +198,7 @@ pub proof fn each_area_shows_the_most(call: Call, axis: Axis, i: Int, rival: Int
     landed == line_of(call.areas[i], axis).current()
   }
 
-  lands_as_its_track(call, axis, i)
+  area_meets_the_rules(call, axis, i, rival)
 }
 
 // If a snap point that the area heeds would show as much, it lands on one that it heeds, unless
@@ -218,13 +218,7 @@ pub proof fn each_area_snaps(call: Call, axis: Axis, i: Int, snap: Int) {
     view.heeds(landed, alignment) or (alignment == :nearest and landed == view.line.current())
   }
 
-  lands_as_its_track(call, axis, i)
-  request = request_of(alignment, call.room, axis)
-  if context_at(tracks_of(call.areas, axis), i) is some(context)
-      and part_at(tracks_of(call.areas, axis), span_of(call.target, axis), request, i)
-        is some(part) {
-    track_snaps(call.areas[i], axis, context, part, request, snap)
-  }
+  area_meets_the_rules(call, axis, i, snap)
 }
 
 // The same from the user's side, with no openings: an area never scrolls to rest between snap
@@ -263,13 +257,7 @@ pub proof fn each_area_leaves_the_most_room(call: Call, axis: Axis, i: Int, riva
       or (alignment == :nearest and landed == view.line.current())
   }
 
-  lands_as_its_track(call, axis, i)
-  request = request_of(alignment, call.room, axis)
-  if context_at(tracks_of(call.areas, axis), i) is some(context)
-      and part_at(tracks_of(call.areas, axis), span_of(call.target, axis), request, i)
-        is some(part) {
-    track_is_aligned(call.areas[i], axis, context, part, request, rival)
-  }
+  area_meets_the_rules(call, axis, i, rival)
 }
 
 // Each area lands as close to what the alignment asks for as it may without giving up room. With
@@ -305,13 +293,7 @@ pub proof fn each_area_is_aligned(call: Call, axis: Axis, i: Int, rival: Int) {
     view.shown(landed) > view.shown(view.line.current())
   }
 
-  lands_as_its_track(call, axis, i)
-  request = request_of(alignment, call.room, axis)
-  if context_at(tracks_of(call.areas, axis), i) is some(context)
-      and part_at(tracks_of(call.areas, axis), span_of(call.target, axis), request, i)
-        is some(part) {
-    track_is_aligned(call.areas[i], axis, context, part, request, rival)
-  }
+  area_meets_the_rules(call, axis, i, rival)
 }
 
 // The same from the user's side. Take any other way for an area to show the whole target, that
@@ -355,13 +337,9 @@ pub proof fn each_area_has_one_offset(call: Call, axis: Axis, i: Int, other: Int
   claim if view_of(call, offsets, axis, i) is some(view) {
     view.meets_rules(landed, other, alignment)
       and (other == landed or not view.meets_rules(other, landed, alignment))
-  } by {
-    line = line_of(call.areas[i], axis)
-    each_area_shows_the_most(call, axis, i, other)
-    each_area_leaves_the_most_room(call, axis, i, other)
-    each_area_is_aligned(call, axis, i, other)
-    if line.snaps_at(other) { each_area_snaps(call, axis, i, other) }
   }
+
+  area_meets_the_rules(call, axis, i, other)
 }
 
 // Start and end bring that edge of the target into view, if any offsets that are in range and keep

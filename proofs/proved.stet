@@ -221,27 +221,6 @@ proof fn snaps_alike(area: Area, axis: Axis, offset: Int) {
     == lane.snaps.map(snap => lane.in_range(snap)).any(it => it == offset)
 }
 
-proof fn track_snaps(
-  area: Area,
-  axis: Axis,
-  context: Context,
-  part: Span,
-  request: Request,
-  snap: Int,
-) {
-  spec alignment = request.alignment
-  spec view = view_from(area, axis, context, part, request)
-  spec landed = track_of(area, axis).offset_for(context, part, request)
-
-  require view.line.snaps_at(snap) and view.line.allows(snap)
-
-  claim if view.heeds(snap, alignment) and view.shown(snap) >= view.shown(landed) {
-    view.heeds(landed, alignment) or (alignment == :nearest and landed == view.line.current())
-  } by {
-    snaps_alike(area, axis, landed)
-  }
-}
-
 spec fn aim_of(track: Track, context: Context, part: Span, request: Request) -> Aim {
   track.aim_for(track.fit(context.opening, part), context, request)
 }
@@ -294,7 +273,16 @@ proof fn track_meets_its_aim(
   snaps_alike(area, axis, landed)
 }
 
-proof fn track_is_aligned(
+// Says that only room, a heeded snap point or the range keeps start, center or end from being
+// exact.
+spec fn is_exact(view: View, landed: Int, rival: Int, alignment: Alignment) -> Bool {
+  alignment == :nearest
+    or view.heeds(landed, alignment)
+    or view.shortfall(rival) > view.shortfall(landed)
+    or view.is_as_close(landed, rival, alignment)
+}
+
+proof fn track_meets_the_rules(
   area: Area,
   axis: Axis,
   context: Context,
@@ -302,35 +290,42 @@ proof fn track_is_aligned(
   request: Request,
   rival: Int,
 ) {
-  spec alignment = request.alignment
   spec view = view_from(area, axis, context, part, request)
   spec landed = track_of(area, axis).offset_for(context, part, request)
 
   require view.line.allows(rival)
 
-  claim if view.shown(rival) >= view.shown(landed)
-      and (view.heeds(rival, alignment) or not view.heeds(landed, alignment)) {
-    (view.shortfall(landed) <= view.shortfall(rival)
-        or (alignment == :nearest and landed == view.line.current()))
-      and (view.shortfall(landed) < view.shortfall(rival)
-        or view.is_as_close(landed, rival, alignment))
-  }
-
-  claim if alignment != :nearest
-      and not view.heeds(landed, alignment)
-      and view.shortfall(rival) <= view.shortfall(landed) {
-    view.is_as_close(landed, rival, alignment)
-  }
-
-  claim if alignment == :nearest and landed != view.line.current() {
-    view.shown(landed) > view.shown(view.line.current())
-  }
+  claim view.meets_rules(landed, rival, request.alignment)
+  claim is_exact(view, landed, rival, request.alignment)
 
   if not view.line.is_held {
     track_meets_its_aim(area, axis, context, part, request, rival)
     aim_measures_alike(area, axis, context, part, request, landed)
     aim_measures_alike(area, axis, context, part, request, rival)
     snaps_alike(area, axis, landed)
+    snaps_alike(area, axis, rival)
+  }
+}
+
+// The rule for each step follows from this, with no more about the code.
+proof fn area_meets_the_rules(call: Call, axis: Axis, i: Int, rival: Int) {
+  require 0 <= i < call.areas.size and line_of(call.areas[i], axis).allows(rival)
+
+  spec offsets = outcome_of(call).offsets
+  spec landed = along(offsets[i], axis)
+  spec alignment = call.alignment(axis)
+
+  claim if view_of(call, offsets, axis, i) is some(view) {
+    view.meets_rules(landed, rival, alignment) and is_exact(view, landed, rival, alignment)
+  } else {
+    landed == line_of(call.areas[i], axis).current()
+  }
+
+  lands_as_its_track(call, axis, i)
+  (tracks, request) = (tracks_of(call.areas, axis), request_of(alignment, call.room, axis))
+  if context_at(tracks, i) is some(context)
+      and part_at(tracks, span_of(call.target, axis), request, i) is some(part) {
+    track_meets_the_rules(call.areas[i], axis, context, part, request, rival)
   }
 }
 
