@@ -5,6 +5,10 @@ import ./intoview { Alignment, Area, Coordinate, Insets, Point, Rect, Visibility
 
 pub type Axis = x | y
 
+pub spec fn across(axis: Axis) -> Axis {
+  if axis == :x { :y } else { :x }
+}
+
 // The arguments of one call of `scroll_into_view`.
 pub data Call {
   areas: List<Area>,

@@ -1,6 +1,12 @@
 // Ties the terms of meaning.stet to the tracks and spans that the code works with.
 part of proved
 
+import ../chain { context_at, offset_at, opening_at, part_at, seen_from, shortest_opening_from }
+import ../intoview { Alignment, x_request, x_span, x_track, y_request, y_span, y_track }
+import ../meaning { Gaps, Stretch, is_clear, opening_of, part_of, shortest_opening }
+import ../span { Length, Span }
+import ../track { Aim, Context, Opening, Request, Track }
+
 spec fn track_of(area: Area, axis: Axis) -> Track {
   if axis == :x { x_track(area) } else { y_track(area) }
 }
@@ -18,6 +24,43 @@ spec fn span_of(rect: Rect, axis: Axis) -> Span {
 
 spec fn request_of(alignment: Alignment, room: Insets, axis: Axis) -> Request {
   if axis == :x { x_request(alignment, room) } else { y_request(alignment, room) }
+}
+
+// What a call gives `chain.scroll` for one axis.
+spec fn inputs_of(call: Call, axis: Axis) -> ([Track], Span, Request) {
+  request = request_of(call.alignment(axis), call.room, axis)
+  (tracks_of(call.areas, axis), span_of(call.target, axis), request)
+}
+
+spec fn tracks_at(call: Call, offsets: [Point], axis: Axis) -> [Track] {
+  tracks_of(with_offsets(call.areas, offsets), axis)
+}
+
+proof fn shows_the_most_along(call: Call, axis: Axis, other: [Point]) {
+  require are_allowed(call.areas, other, axis)
+
+  spec scrolled = tracks_at(call, outcome_of(call).offsets, axis)
+  spec moved = tracks_at(call, other, axis)
+  spec target = span_of(call.target, axis)
+
+  claim if chain.visible_piece(moved, target) is some(rival) {
+    chain.visible_piece(scrolled, target) is some(piece) and piece.size() >= rival.size()
+  }
+
+  (tracks, _, request) = inputs_of(call, axis)
+  chain.shows_the_most(tracks, scrolled, moved, target, request)
+}
+
+proof fn settles_along(call: Call, axis: Axis, i: Int) {
+  require 0 <= i < call.areas.size
+
+  spec first = outcome_of(call).offsets
+  spec second = outcome_of(Call { ..call, areas: with_offsets(call.areas, first) }).offsets
+
+  claim along(second[i], axis) == along(first[i], axis)
+
+  (tracks, target, request) = inputs_of(call, axis)
+  chain.settles(tracks, tracks_at(call, first, axis), target, request, i)
 }
 
 // The units that show, of a stretch that's in view.
@@ -322,9 +365,8 @@ proof fn area_meets_the_rules(call: Call, axis: Axis, i: Int, rival: Int) {
   }
 
   lands_as_its_track(call, axis, i)
-  (tracks, request) = (tracks_of(call.areas, axis), request_of(alignment, call.room, axis))
-  if context_at(tracks, i) is some(context)
-      and part_at(tracks, span_of(call.target, axis), request, i) is some(part) {
+  (tracks, target, request) = inputs_of(call, axis)
+  if context_at(tracks, i) is some(context) and part_at(tracks, target, request, i) is some(part) {
     track_meets_the_rules(call.areas[i], axis, context, part, request, rival)
   }
 }
@@ -380,13 +422,16 @@ proof fn seen_ignores_room(areas: [Area], other: [Area], axis: Axis, i: Int) {
   if i < areas.size { seen_ignores_room(areas, other, axis, i + 1) }
 }
 
-proof fn room_is_no_cover(areas: [Area], other: [Area], target: Rect) {
-  require differ_in_room(areas, other)
+proof fn room_is_no_cover(areas: [Area], other: [Area], offsets: [Point], target: Rect) {
+  require differ_in_room(areas, other) and offsets.size == areas.size
 
-  claim visibility(areas, target) == visibility(other, target)
+  spec scrolled = with_offsets(areas, offsets)
+  spec other_scrolled = with_offsets(other, offsets)
 
-  seen_ignores_room(areas, other, :x, 0)
-  seen_ignores_room(areas, other, :y, 0)
+  claim visibility(scrolled, target) == visibility(other_scrolled, target)
+
+  seen_ignores_room(scrolled, other_scrolled, :x, 0)
+  seen_ignores_room(scrolled, other_scrolled, :y, 0)
 }
 
 // The rules that use `also_shows_all` would say nothing if it were never true, and generated
