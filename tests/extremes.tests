@@ -1,8 +1,23 @@
 import intoview {
   Alignment, Area, Coordinate, Extent, Insets, Point, Rect, scroll_into_view, with_offsets,
 }
+import ./fixtures { held, largest }
 
-const largest = 1 << 53
+const depth = 200_000
+
+// One level of a deep chain. At offset 50, it shows all of the level inside it.
+fn level(offset: Int = 0) -> Area {
+  Area {
+    frame: Rect { y: 50, width: 10, height: 10 },
+    content: Extent { width: 10, height: 100 },
+    offset: Point { y: offset },
+  }
+}
+
+fn deep_chain(offset: Int, outermost_height: Int) -> List<Area> {
+  outermost = Area { ..level(offset), frame: Rect { width: 10, height: outermost_height } }
+  List.filled(depth - 1, level(offset)) + [outermost]
+}
 
 test "the far corner of the largest content is reached exactly" {
   area = Area {
@@ -41,14 +56,9 @@ test "any layout at all settles in range" (
 
 // Recursing over the areas would overflow the stack here, and a pass for each would take too long.
 test "a very deep chain is scrolled all the way out" {
-  area = Area {
-    frame: Rect { y: 50, width: 10, height: 10 },
-    content: Extent { width: 10, height: 100 },
-    snaps_y: [0, 50],
-  }
-
-  outcome = scroll_into_view(List.filled(200_000, area), area.frame)
-  expect outcome.offsets.count(offset => offset == Point { y: 50 }) == 200_000
+  area = Area { ..level(), snaps_y: [0, 50] }
+  outcome = scroll_into_view(List.filled(depth, area), area.frame)
+  expect outcome.offsets.count(offset => offset == Point { y: 50 }) == depth
   expect outcome.visibility == :whole
 }
 
@@ -98,29 +108,18 @@ test "the largest room is shared exactly, and weighed against a million snap poi
 }
 
 test "every area of a very deep chain leaves room" {
-  area = Area {
-    frame: Rect { y: 50, width: 10, height: 10 },
-    content: Extent { width: 10, height: 100 },
-  }
-
   target = Rect { y: 54, width: 10, height: 4 }
-  outcome = scroll_into_view(List.filled(200_000, area), target, room: Insets { bottom: 2 })
-  expect outcome.offsets.count(offset => offset == Point { y: 50 }) == 200_000
+  outcome = scroll_into_view(List.filled(depth, level()), target, room: Insets { bottom: 2 })
+  expect outcome.offsets.count(offset => offset == Point { y: 50 }) == depth
   expect outcome.visibility == :whole
 }
 
 test "a very deep chain is scrolled all the way out, through every second area that's held" {
-  free = Area {
-    frame: Rect { y: 50, width: 10, height: 10 },
-    content: Extent { width: 10, height: 100 },
-  }
-
   // A held area shows the bottom half of the one inside it, which puts the target there.
-  held = Area { ..free, offset: Point { y: 55 }, is_held_y: true }
-  areas = List.filled_by(200_000, i => if i % 2 == 0 { free } else { held })
+  areas = List.filled_by(depth, i => if i % 2 == 0 { level() } else { held(level(55)) })
   outcome = scroll_into_view(areas, Rect { y: 50, width: 10, height: 4 }, vertical: :start)
   expect outcome.offsets
-    == List.filled_by(200_000, i => Point { y: if i % 2 == 0 { 45 } else { 55 } })
+    == List.filled_by(depth, i => Point { y: if i % 2 == 0 { 45 } else { 55 } })
   expect outcome.visibility == :whole
 }
 
@@ -136,18 +135,6 @@ test "the largest content is held at its far end, whatever its million snap poin
   outcome = scroll_into_view([area], Rect { x: largest - 101, width: 2, height: 10 }, :start)
   expect outcome.offsets == [Point { x: largest - 100 }]
   expect outcome.visibility == :partial(Rect { x: largest - 100, width: 1, height: 10 })
-}
-
-// At offset 50, each area but the outermost shows all of the one inside it.
-fn deep_chain(offset: Int, outermost_height: Int) -> List<Area> {
-  area = Area {
-    frame: Rect { y: 50, width: 10, height: 10 },
-    content: Extent { width: 10, height: 100 },
-    offset: Point { y: offset },
-  }
-
-  List.filled(199_999, area)
-    + [Area { ..area, frame: Rect { width: 10, height: outermost_height } }]
 }
 
 test "the innermost area picks the edge for the outermost of a very deep chain" {

@@ -1,14 +1,36 @@
-// Areas and targets that the examples share.
-import intoview { Alignment, Area, Extent, Insets, Point, Rect, scroll_into_view }
+// Areas, targets and answers that the worked examples share.
+import intoview {
+  Alignment, Area, Coordinate, Extent, Insets, Outcome, Point, Rect, Visibility, scroll_into_view,
+}
 
-// A page that's 100 by 100, with content that's 1000 tall.
-pub fn page(offset: Int = 0) -> Area {
+pub const largest = 1 << 53
+
+// An area that's 100 wide, and only scrolls vertically.
+pub fn column(height: Int, content: Int, snaps: List<Coordinate> = [], offset: Int = 0) -> Area {
   Area {
-    frame: Rect { width: 100, height: 100 },
-    content: Extent { width: 100, height: 1000 },
+    frame: Rect { width: 100, height },
+    content: Extent { width: 100, height: content },
     offset: Point { y: offset },
+    snaps_y: snaps,
   }
 }
+
+// An area that's 20 tall, and only scrolls across.
+pub fn strip(width: Int, content: Int, snaps: List<Coordinate> = [], offset: Int = 0) -> Area {
+  Area {
+    frame: Rect { width, height: 20 },
+    content: Extent { width: content, height: 20 },
+    offset: Point { x: offset },
+    snaps_x: snaps,
+  }
+}
+
+pub fn page(offset: Int = 0) -> Area { column(100, 1000, offset: offset) }
+pub fn list(offset: Int = 0) -> Area { column(200, 2000, offset: offset) }
+pub fn carousel(offset: Int = 0) -> Area { strip(100, 500, offset: offset) }
+
+// It's at 600 in the next area's content.
+pub fn panel() -> Area { placed(column(50, 400), 0, 600) }
 
 // A toolbar and the keyboard leave 56 to 360 of it open.
 pub fn phone(offset: Int = 0) -> Area {
@@ -20,24 +42,17 @@ pub fn phone(offset: Int = 0) -> Area {
   }
 }
 
-// A carousel that's 100 by 20, with content that's 500 wide.
-pub fn carousel(offset: Int = 0) -> Area {
-  Area {
-    frame: Rect { width: 100, height: 20 },
-    content: Extent { width: 500, height: 20 },
-    offset: Point { x: offset },
-  }
-}
-
 // Places an area in the content of the next one out.
 pub fn placed(area: Area, x: Int, y: Int) -> Area {
   Area { ..area, frame: Rect { ..area.frame, x, y } }
 }
 
-// A target in a page.
+pub fn held(area: Area) -> Area { Area { ..area, is_held_y: true } }
+
+// A target in a column.
 pub fn row(y: Int, height: Int) -> Rect { Rect { y, width: 100, height } }
 
-// A target in a carousel.
+// A target in a strip.
 pub fn card(x: Int, width: Int) -> Rect { Rect { x, width, height: 20 } }
 
 // The new offsets along one axis.
@@ -47,4 +62,9 @@ pub fn scrolled_x(areas: [Area], target: Rect, alignment: Alignment = :nearest) 
 
 pub fn scrolled_y(areas: [Area], target: Rect, alignment: Alignment = :nearest) -> List<Int> {
   scroll_into_view(areas, target, vertical: alignment).offsets.map(offset => Int(offset.y))
+}
+
+// An outcome in which no area is scrolled across.
+pub fn outcome_y(offsets: [Int], visibility: Visibility) -> Outcome {
+  Outcome { offsets: offsets.map(y => Point { y }), visibility }
 }

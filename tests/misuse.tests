@@ -2,9 +2,7 @@
 import intoview { Area, Extent, Insets, Point, Rect, scroll_into_view, with_offsets }
 import sim
 import tasks
-import ./fixtures { page, row }
-
-const largest = 1 << 53
+import ./fixtures { largest, page, row }
 
 fn panics(call: concurrent fn()) -> Bool {
   sim.allow_panics(1)

@@ -1,19 +1,14 @@
 // Where an outer area lands, when it has snap points or a direction of its own.
-import intoview {
-  Alignment, Area, Extent, Insets, Outcome, Point, Rect, scroll_into_view, visibility,
-}
-import ./fixtures { card, carousel, page, phone, placed, row, scrolled_x, scrolled_y }
-
-const panel = Area {
-  frame: Rect { y: 600, width: 100, height: 50 },
-  content: Extent { width: 100, height: 400 },
+import intoview { Alignment, Area, Insets, scroll_into_view, visibility }
+import ./fixtures {
+  card, carousel, column, outcome_y, page, panel, phone, placed, row, scrolled_x, scrolled_y,
 }
 
 // In the panel, offsets from 170 to 200 show all of this.
 const hit = row(200, 20)
 
 test "an outer area lines up the target, and not the area that holds it" {
-  inner = Area { ..panel, snaps_y: [190] }
+  inner = Area { ..panel(), snaps_y: [190] }
   expect scrolled_y([inner, page()], hit, :start) == [190, 610]
   expect scrolled_y([inner, page()], hit, :center) == [190, 570]
   expect scrolled_y([inner, page()], hit, :end) == [190, 530]
@@ -22,17 +17,17 @@ test "an outer area lines up the target, and not the area that holds it" {
 
 test "an outer area takes its closest snap point that shows the target" {
   outer = Area { ..page(), snaps_y: [601, 549, 595, 570, 555] }
-  expect scrolled_y([panel, outer], hit, :start) == [200, 595]
-  expect scrolled_y([panel, outer], hit, :center) == [185, 570]
-  expect scrolled_y([panel, outer], hit, each(Alignment.end, :nearest)) == [170, 555]
+  expect scrolled_y([panel(), outer], hit, :start) == [200, 595]
+  expect scrolled_y([panel(), outer], hit, :center) == [185, 570]
+  expect scrolled_y([panel(), outer], hit, each(Alignment.end, :nearest)) == [170, 555]
 }
 
 test "start and end follow each area's own direction, for a target that fits" {
   chat = Area { ..page(), covered: Insets { top: 10, bottom: 30 }, is_reversed_y: true }
-  expect scrolled_y([panel, chat], hit, :start) == [200, 350]
-  expect scrolled_y([panel, chat], hit, :end) == [170, 280]
+  expect scrolled_y([panel(), chat], hit, :start) == [200, 350]
+  expect scrolled_y([panel(), chat], hit, :end) == [170, 280]
 
-  reversed = Area { ..panel, is_reversed_y: true }
+  reversed = Area { ..panel(), is_reversed_y: true }
   expect scrolled_y([reversed, page()], hit, :start) == [180, 630]
   expect scrolled_y([reversed, chat], hit, :start) == [180, 320]
 }
@@ -48,27 +43,27 @@ test "a reversed area with snap points, between two others" {
 
 test "an inner area doesn't give up its alignment so that an outer one can snap" {
   // The page's snap point would show the hit if the panel were at 170.
-  expect scrolled_y([panel, Area { ..page(), snaps_y: [620] }], hit, :start) == [200, 600]
+  expect scrolled_y([panel(), Area { ..page(), snaps_y: [620] }], hit, :start) == [200, 600]
 }
 
 test "a snap point that cuts the target is passed over, even if an outer area cuts it more" {
   inner = Area { ..page(), snaps_y: [520] }
-  expect scroll_into_view([inner, panel], row(500, 80), vertical: :start)
-    == Outcome { offsets: [Point { y: 500 }, Point {}], visibility: :partial(row(500, 50)) }
+  expect scroll_into_view([inner, panel()], row(500, 80), vertical: :start)
+    == outcome_y([500, 0], :partial(row(500, 50)))
 }
 
 test "nearest leaves an inner area alone if an outer one has no room for more of the target" {
   inner = Area { ..page(520), snaps_y: [520] }
-  expect visibility([inner, panel], row(500, 80)) == :partial(row(520, 50))
-  expect scroll_into_view([inner, panel], row(500, 80))
-    == Outcome { offsets: [Point { y: 520 }, Point {}], visibility: :partial(row(520, 50)) }
+  expect visibility([inner, panel()], row(500, 80)) == :partial(row(520, 50))
+  expect scroll_into_view([inner, panel()], row(500, 80))
+    == outcome_y([520, 0], :partial(row(520, 50)))
 }
 
 test "if nearest has to move an inner area, it shows more there than an outer one has room for" {
   inner = Area { ..page(531), snaps_y: [520] }
-  expect visibility([inner, panel], row(500, 80)) == :partial(row(531, 49))
-  expect scroll_into_view([inner, panel], row(500, 80))
-    == Outcome { offsets: [Point { y: 500 }, Point {}], visibility: :partial(row(500, 50)) }
+  expect visibility([inner, panel()], row(500, 80)) == :partial(row(531, 49))
+  expect scroll_into_view([inner, panel()], row(500, 80))
+    == outcome_y([500, 0], :partial(row(500, 50)))
 }
 
 test "nearest takes a pager off its page before it moves the list inside any farther" {
@@ -78,17 +73,10 @@ test "nearest takes a pager off its page before it moves the list inside any far
 }
 
 test "the page finds a target where a reversed list's short content rests, at its bottom" {
-  chat = Area {
-    frame: Rect { y: 700, width: 100, height: 600 },
-    content: Extent { width: 100, height: 200 },
-    is_reversed_y: true,
-  }
-
+  chat = placed(Area { ..column(600, 200), is_reversed_y: true }, 0, 700)
   (areas, message) = ([chat, phone()], row(0, 40))
-  expect scroll_into_view(areas, message, vertical: :start)
-    == Outcome { offsets: [Point {}, Point { y: 1044 }], visibility: :whole }
-  expect scroll_into_view(areas, message, vertical: :center)
-    == Outcome { offsets: [Point {}, Point { y: 912 }], visibility: :whole }
+  expect scroll_into_view(areas, message, vertical: :start) == outcome_y([0, 1044], :whole)
+  expect scroll_into_view(areas, message, vertical: :center) == outcome_y([0, 912], :whole)
   expect scroll_into_view(areas, message, vertical: each(:end, :nearest))
-    == Outcome { offsets: [Point {}, Point { y: 780 }], visibility: :whole }
+    == outcome_y([0, 780], :whole)
 }

@@ -1,13 +1,11 @@
 // An inner area has to put the target where the outer ones can show it.
-import intoview { Alignment, Area, Extent, Insets, Outcome, Point, Rect, scroll_into_view }
-import ./fixtures { card, carousel, page, phone, placed, row, scrolled_x, scrolled_y }
+import intoview { Alignment, Area, Extent, Insets, scroll_into_view }
+import ./fixtures {
+  card, carousel, column, list, outcome_y, page, phone, placed, row, scrolled_x, scrolled_y,
+}
 
 // A screen that can't scroll, with a keyboard over its bottom 40.
-const screen = Area {
-  frame: Rect { width: 100, height: 100 },
-  content: Extent { width: 100, height: 100 },
-  covered: Insets { bottom: 40 },
-}
+const screen = Area { ..column(100, 100), covered: Insets { bottom: 40 } }
 
 test "a panel lifts the target above the keyboard of a screen that can't scroll" {
   expect scrolled_y([page(), screen], row(500, 20), :nearest) == [460, 0]
@@ -32,29 +30,20 @@ test "a snap point is passed over if it leaves the target where the page can't s
 
 test "an area that can never be seen stays" {
   outcome = scroll_into_view([placed(page(7), 0, each(60, 70)), screen], row(500, 20))
-  expect outcome == Outcome { offsets: [Point { y: 7 }, Point {}], visibility: :hidden }
+  expect outcome == outcome_y([7, 0], :hidden)
 }
 
 test "the page stays for a text box that can't clear the keyboard, until the keyboard is gone" {
-  box = Area {
-    frame: Rect { y: 2900, width: 100, height: 20 },
-    content: Extent { width: 100, height: 20 },
-  }
-
+  box = placed(column(20, 20), 0, 2900)
   expect scroll_into_view([box, phone()], row(0, 20), vertical: each(Alignment.all))
-    == Outcome { offsets: [Point {}, Point {}], visibility: :hidden }
+    == outcome_y([0, 0], :hidden)
   expect scroll_into_view([box, Area { ..phone(), covered: Insets { top: 56 } }], row(0, 20))
-    == Outcome { offsets: [Point {}, Point { y: 2280 }], visibility: :whole }
+    == outcome_y([0, 2280], :whole)
 }
 
 test "a panel that sticks out above the content around it only shows a target in the rest" {
-  inner = Area {
-    frame: Rect { y: -50, width: 100, height: 200 },
-    content: Extent { width: 100, height: 2000 },
-  }
-
-  expect scroll_into_view([inner, page()], row(500, 20), vertical: :start)
-    == Outcome { offsets: [Point { y: 450 }, Point {}], visibility: :whole }
-  expect scroll_into_view([Area { ..inner, offset: Point { y: 300 } }, page(7)], row(10, 20))
-    == Outcome { offsets: [Point {}, Point { y: 7 }], visibility: :hidden }
+  expect scroll_into_view([placed(list(), 0, -50), page()], row(500, 20), vertical: :start)
+    == outcome_y([450, 0], :whole)
+  expect scroll_into_view([placed(list(300), 0, -50), page(7)], row(10, 20))
+    == outcome_y([0, 7], :hidden)
 }

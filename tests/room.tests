@@ -2,9 +2,9 @@
 import intoview {
   Alignment, Area, Coordinate, Extent, Insets, Outcome, Point, Rect, scroll_into_view,
 }
-import ./fixtures { card, carousel, page, phone, placed, row, scrolled_y }
-
-const largest = 1 << 53
+import ./fixtures {
+  card, carousel, column, largest, list, outcome_y, page, phone, placed, row, scrolled_y, strip,
+}
 
 fn roomy(top: Int, bottom: Int, snaps: List<Coordinate> = []) -> Area {
   Area { ..page(), room: Insets { top, bottom }, snaps_y: snaps }
@@ -28,8 +28,7 @@ test "an area leaves its own room at the edge that it scrolls the target to" {
 }
 
 test "a target that lies in the room is visible, so nearest leaves it there" {
-  expect scroll_into_view([roomy(largest, largest)], row(80, 20))
-    == Outcome { offsets: [Point {}], visibility: :whole }
+  expect scroll_into_view([roomy(largest, largest)], row(80, 20)) == outcome_y([0], :whole)
 }
 
 test "one spare unit goes to the side where the area starts, if that side wants it" {
@@ -85,31 +84,21 @@ test "two sides that ask for too much share what's spare" {
 
 test "room is ignored if nothing is spare, and adds nothing to the range" {
   expect scroll_into_view([page()], row(500, 300), vertical: :start, room: all_around(24))
-    == Outcome { offsets: [Point { y: 500 }], visibility: :partial(row(500, 100)) }
+    == outcome_y([500], :partial(row(500, 100)))
   expect landing(page(), row(10, 40), :start, all_around(24)).y == 0
 }
 
 test "a pager doesn't stop between two pages to leave room" {
-  pager = Area {
-    frame: Rect { width: 320, height: 20 },
-    content: Extent { width: 1600, height: 20 },
-    snaps_x: [0, 320, 640, 960, 1280, 1600],
-  }
-
+  pager = strip(320, 1600, [0, 320, 640, 960, 1280, 1600])
   expect landing(pager, card(640, 100), each(Alignment.all), all_around(16)).x == 640
 }
 
 test "a list takes a farther snap point that leaves room" {
-  list = Area {
-    frame: Rect { width: 100, height: 200 },
-    content: Extent { width: 100, height: 2000 },
-    snaps_y: List.filled_by(41, i => Coordinate(50 * i)),
-  }
-
-  expect landing(list, row(500, 50), :nearest, all_around(16)).y == 400
-  expect landing(list, row(500, 50), :start, all_around(16)).y == 450
-  expect landing(list, row(500, 50), :nearest, Insets {}).y == 350
-  expect landing(list, row(500, 50), :start, Insets {}).y == 500
+  snapping = Area { ..list(), snaps_y: List.filled_by(41, i => Coordinate(50 * i)) }
+  expect landing(snapping, row(500, 50), :nearest, all_around(16)).y == 400
+  expect landing(snapping, row(500, 50), :start, all_around(16)).y == 450
+  expect landing(snapping, row(500, 50), :nearest, Insets {}).y == 350
+  expect landing(snapping, row(500, 50), :start, Insets {}).y == 500
 }
 
 test "the snap point that falls short by the least wins, and the alignment settles a tie" {
@@ -120,19 +109,14 @@ test "the snap point that falls short by the least wins, and the alignment settl
 }
 
 test "the page lifts a text box clear of the keyboard, though the box has no room to give" {
-  box = Area {
-    frame: Rect { x: 20, y: 1000, width: 200, height: 20 },
-    content: Extent { width: 1000, height: 20 },
-  }
-
+  box = placed(strip(200, 1000), 20, 1000)
   expect scroll_into_view([box, phone()], card(600, 2), room: all_around(16))
     == Outcome { offsets: [Point { x: 418 }, Point { y: 676 }], visibility: :whole }
 }
 
 test "each side of the screen takes the larger of the area's room and the request's" {
   right_to_left = Area {
-    frame: Rect { width: 300, height: 20 },
-    content: Extent { width: 2000, height: 20 },
+    ..strip(300, 2000),
     is_reversed_x: true,
     room: Insets { left: 10, right: 40 },
   }
@@ -157,7 +141,7 @@ test "a panel leaves room above the keyboard of a page that can't scroll" {
   }
 
   expect scroll_into_view([panel, screen], row(1000, 40), room: Insets { bottom: 16 })
-    == Outcome { offsets: [Point { y: 796 }, Point {}], visibility: :whole }
+    == outcome_y([796, 0], :whole)
 }
 
 test "an area's own room shares what's spare with the request's room on the other side" {
@@ -172,15 +156,9 @@ test "an area's own room isn't passed on to the areas around it" {
 }
 
 test "nearest doesn't move a panel for room that the page can't give, but end does" {
-  inner = Area {
-    frame: Rect { y: 2400, width: 100, height: 600 },
-    content: Extent { width: 100, height: 3000 },
-    offset: Point { y: 720 },
-  }
-
+  inner = placed(column(600, 3000, offset: 720), 0, 2400)
   (areas, field, room) = ([inner, phone()], row(1000, 40), Insets { bottom: 16 })
-  expect scroll_into_view(areas, field, room: room)
-    == Outcome { offsets: [Point { y: 720 }, Point { y: 2360 }], visibility: :whole }
+  expect scroll_into_view(areas, field, room: room) == outcome_y([720, 2360], :whole)
   expect scroll_into_view(areas, field, vertical: :end, room: room)
-    == Outcome { offsets: [Point { y: 736 }, Point { y: 2360 }], visibility: :whole }
+    == outcome_y([736, 2360], :whole)
 }

@@ -1,5 +1,5 @@
-import intoview { Alignment, Area, Extent, Insets, Outcome, Point, Rect, scroll_into_view }
-import ./fixtures { card, carousel, page, placed, row, scrolled_x, scrolled_y }
+import intoview { Alignment, Area, Extent, Insets, Outcome, Point, scroll_into_view }
+import ./fixtures { card, carousel, outcome_y, page, panel, placed, row, scrolled_x, scrolled_y }
 
 test "start, center and end line the target up with the viewport" {
   expect scrolled_y([page()], row(500, 20), :start) == [500]
@@ -57,31 +57,21 @@ test "an offset that was out of range is pulled in" {
 }
 
 test "a hit in a carousel in a panel in a page" {
-  panel = Area {
-    frame: Rect { y: 600, width: 100, height: 50 },
-    content: Extent { width: 100, height: 400 },
-  }
-
-  expect scroll_into_view([placed(carousel(), 0, 200), panel, page()], card(300, 40)) == Outcome {
+  expect scroll_into_view([placed(carousel(), 0, 200), panel(), page()], card(300, 40)) == Outcome {
     offsets: [Point { x: 240 }, Point { y: 170 }, Point { y: 550 }],
     visibility: :whole,
   }
 }
 
 test "only the part that an area shows is carried outward" {
-  panel = Area {
-    frame: Rect { y: 600, width: 100, height: 50 },
-    content: Extent { width: 100, height: 400 },
-  }
-
-  outcome = scroll_into_view([panel, page()], row(100, 200), vertical: :center)
+  outcome = scroll_into_view([panel(), page()], row(100, 200), vertical: :center)
   expect outcome.offsets == [Point { y: 175 }, Point { y: 575 }]
   expect outcome.visibility == :partial(row(175, 50))
 }
 
 test "an area that can't show the target gets as near as it can, and those outside it stay" {
   outcome = scroll_into_view([placed(page(), 0, 600), page(7)], row(2000, 20))
-  expect outcome == Outcome { offsets: [Point { y: 900 }, Point { y: 7 }], visibility: :hidden }
+  expect outcome == outcome_y([900, 7], :hidden)
 }
 
 test "an area that's all covered stays" {
