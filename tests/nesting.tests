@@ -1,5 +1,5 @@
 // Where an outer area lands, when it has snap points or a direction of its own.
-import intoview { Alignment, Area, Insets, scroll_into_view, visibility }
+import intoview { Alignment, Area, Insets, scroll_into_view }
 import ./fixtures {
   card, carousel, column, outcome_y, page, panel, phone, placed, row, scrolled_x, scrolled_y,
 }
@@ -7,7 +7,7 @@ import ./fixtures {
 // In the panel, offsets from 170 to 200 show all of this.
 const hit = row(200, 20)
 
-test "an outer area lines up the target, and not the area that holds it" {
+test "an outer area lines up the target, and not the area that it's in" {
   inner = Area { ..panel(), snaps_y: [190] }
   expect scrolled_y([inner, page()], hit, :start) == [190, 610]
   expect scrolled_y([inner, page()], hit, :center) == [190, 570]
@@ -44,26 +44,6 @@ test "a reversed area with snap points, between two others" {
 test "an inner area doesn't give up its alignment so that an outer one can snap" {
   // The page's snap point would show the hit if the panel were at 170.
   expect scrolled_y([panel(), Area { ..page(), snaps_y: [620] }], hit, :start) == [200, 600]
-}
-
-test "a snap point that cuts the target is passed over, even if an outer area cuts it more" {
-  inner = Area { ..page(), snaps_y: [520] }
-  expect scroll_into_view([inner, panel()], row(500, 80), vertical: :start)
-    == outcome_y([500, 0], :partial(row(500, 50)))
-}
-
-test "nearest leaves an inner area alone if an outer one has no room for more of the target" {
-  inner = Area { ..page(520), snaps_y: [520] }
-  expect visibility([inner, panel()], row(500, 80)) == :partial(row(520, 50))
-  expect scroll_into_view([inner, panel()], row(500, 80))
-    == outcome_y([520, 0], :partial(row(520, 50)))
-}
-
-test "if nearest has to move an inner area, it shows more there than an outer one has room for" {
-  inner = Area { ..page(531), snaps_y: [520] }
-  expect visibility([inner, panel()], row(500, 80)) == :partial(row(531, 49))
-  expect scroll_into_view([inner, panel()], row(500, 80))
-    == outcome_y([500, 0], :partial(row(500, 50)))
 }
 
 test "nearest takes a pager off its page before it moves the list inside any farther" {

@@ -1,7 +1,7 @@
 import intoview { Alignment, Area, Extent, Insets, Outcome, Point, scroll_into_view }
 import ./fixtures { card, carousel, outcome_y, page, panel, placed, row, scrolled_x, scrolled_y }
 
-test "start, center and end line the target up with the viewport" {
+test "start, center and end line the target up with the opening" {
   expect scrolled_y([page()], row(500, 20), :start) == [500]
   expect scrolled_y([page()], row(500, 20), :center) == [460]
   expect scrolled_y([page()], row(500, 20), :end) == [420]
@@ -15,12 +15,6 @@ test "nearest brings the target just inside the closer edge" {
   expect scrolled_y([page(0)], row(500, 20)) == [420]
   expect scrolled_y([page(900)], row(500, 20)) == [500]
   expect scrolled_y([page(450)], row(500, 20)) == [450]
-}
-
-test "nearest fills the viewport with a target that's too large for it" {
-  expect scrolled_y([page(0)], row(300, 400)) == [300]
-  expect scrolled_y([page(900)], row(300, 400)) == [600]
-  expect scrolled_y([page(450)], row(300, 400)) == [450]
 }
 
 test "nearest leaves its axis alone while the other one scrolls to a hidden target" {

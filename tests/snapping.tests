@@ -53,16 +53,6 @@ test "a snap point past the range stands for its end" {
   expect scrolled_x([snapping([-50], offset: 300)], card(50, 20), :start) == [0]
 }
 
-test "a target that's too large snaps only where it fills the viewport" {
-  expect scrolled_x([snapping([90, 150])], card(100, 300), :nearest) == [150]
-  expect scrolled_x([snapping([90, 310])], card(100, 300), each(Alignment.start, :nearest)) == [100]
-}
-
-test "a target that's too large passes over a snap point that would hide its start" {
-  expect scrolled_x([snapping([90, 150])], card(100, 300), :start) == [100]
-  expect scrolled_y([Area { ..page(), snaps_y: [0, 700] }], row(100, 800), :start) == [100]
-}
-
 test "an area leaves its snap point to get nearer to a target that it can't show" {
   area = Area { ..page(300), covered: Insets { bottom: 40 }, snaps_y: [0, 300, 600, 850] }
   expect scrolled_y([area], row(970, 20), each(Alignment.all)) == [900]

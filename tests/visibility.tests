@@ -1,14 +1,14 @@
 import intoview { Area, Extent, Insets, Rect, visibility }
 import ./fixtures { card, carousel, page, placed, row }
 
-test "a target is whole, cut or hidden by the viewport" {
+test "a target is whole, cut or hidden by the frame" {
   expect visibility([page(200)], row(200, 100)) == :whole
   expect visibility([page(200)], row(290, 30)) == :partial(row(290, 10))
   expect visibility([page(200)], row(0, 1000)) == :partial(row(200, 100))
   expect visibility([page(200)], row(500, 10)) == :hidden
 }
 
-test "a target that only touches the viewport is hidden, unless it's a caret" {
+test "a target that only touches the frame is hidden, unless it's a caret" {
   expect visibility([carousel()], card(100, 10)) == :hidden
   expect visibility([carousel()], card(100, 0)) == :whole
   expect visibility([carousel()], card(101, 0)) == :hidden
@@ -45,8 +45,8 @@ test "short content in a reversed area rests against the far edge" {
 
 test "a target has to show through every area" {
   inner = placed(carousel(200), 0, 395)
-  part = Rect { x: 280, width: 20, height: 5 }
-  expect visibility([inner, page(300)], card(280, 50)) == :partial(part)
+  piece = Rect { x: 280, width: 20, height: 5 }
+  expect visibility([inner, page(300)], card(280, 50)) == :partial(piece)
   expect visibility([inner, page(0)], card(280, 50)) == :hidden
 }
 
