@@ -1,5 +1,7 @@
-import intoview { Alignment, Area, Extent, Insets, Outcome, Point, scroll_into_view }
-import ./fixtures { card, carousel, outcome_y, page, panel, placed, row, scrolled_x, scrolled_y }
+import intoview { Alignment, Area, Extent, Insets, Outcome, Point, Rect, scroll_into_view }
+import ./fixtures {
+  card, carousel, outcome_y, page, panel, phone, placed, row, scrolled_x, scrolled_y,
+}
 
 test "start, center and end line the target up with the opening" {
   expect scrolled_y([page()], row(500, 20), :start) == [500]
@@ -80,4 +82,16 @@ test "a caret at the very end of a field is shown" {
 
 test "with no areas, there's nothing to scroll" {
   expect scroll_into_view([], row(5, 10)) == Outcome { offsets: [], visibility: :whole }
+}
+
+test "README.md's example" {
+  cards = Area {
+    frame: Rect { x: 20, y: 900, width: 320, height: 120 },
+    content: Extent { width: 1600, height: 120 },
+    snaps_x: [0, 320, 640, 960, 1280],
+  }
+
+  hit = Rect { x: 700, y: 40, width: 100, height: 30 }
+  expect scroll_into_view([cards, phone()], hit, vertical: :center)
+    == Outcome { offsets: [Point { x: 640 }, Point { y: 747 }], visibility: :whole }
 }
