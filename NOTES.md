@@ -35,38 +35,14 @@ README.md defines *opening*, *part* and *shortfall*, and says which snap points 
 11. Holding an area on one axis changes no offset on the other.
 
 ## Other rules
-- An offset that's out of range, as in a rubber-band overscroll, is first pulled to the nearer end,
-  even if the target is visible. Nearest doesn't then snap it if the target shows. A held area is
-  pulled in too, because of rule 1, and is held there.
-- An area counts as covered any part of itself that the outer areas could never show, such as the foot
-  of a panel under the keyboard of a page that can't scroll, or that's held.
-- What a snap point shows is measured in its own area, and not on the screen. A panel that could show
-  all 80 of a target passes over a snap point that shows 60, even if the area around it can only
-  show 50. Nearest leaves that panel alone if it already shows 50, and otherwise moves it to show all 80.
-- Center goes by each area's own part. A panel that's 100 tall may snap with the middle of a long target
-  on its very edge. An area around it that's 50 tall then centers what the panel shows, and cuts that
-  middle off.
-- An area that can't show any of the target goes as near as it can, snap point or not.
-- An inner area doesn't give way so that an outer one can snap or move less. So a pager can be left
-  between two pages, when the list inside it could have scrolled farther instead.
-- An inner area doesn't move for room that the outer ones can't give. So nearest can leave a field
-  flush against the keyboard, when the page is at the end of its range.
+- A target that can't be shown across is still scrolled to vertically, and the other way round.
 - An area's own room is for that area alone. The areas around it only use their own and the request's.
 - An area's own room on one side can cut into the request's on the other. With 41 spare, a request for
   30 at the bottom gets it all. But if the area has 50 of its own at the top, the two sides share, and
   the bottom gets 20.
-- The two axes are worked out separately. A target that can't be shown across is still scrolled to
-  vertically, and the other way round.
-- If an area can't show any of the target, the areas outside it stay where they are on that axis.
-- An area that's all covered, or that can never be scrolled into view, stays where it is on that axis.
-  That includes one that a held area keeps out of sight.
-- A target with no width or height, such as a caret, is visible if the unit on one side of it is. So
-  it's visible on the very edge of an area, but not if none of that area shows. A larger target that
-  only touches the edge is hidden.
-- If a caret lands on the edge of an area, the outer areas scroll to show the unit just inside that
-  edge, and align that unit.
+- A caret on the edge of an area is hidden if none of that area shows. A larger target that only touches
+  the edge is always hidden.
 - A snap point that's out of range stands for that end of the range.
-- Snapping has no distance limit. Of two snap points that are equally close, the lower offset wins.
-- A center that falls between two offsets takes the lower one, and snap points are measured from that.
+- Snapping has no distance limit.
 - With no areas, there's nothing to scroll, and the target is fully visible.
 - `visibility` measures an overscrolled area where it is, without pulling it into range.
