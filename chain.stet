@@ -33,9 +33,9 @@ pub fn scroll(tracks: [Track], target: Span, request: Request) -> List<Length> {
     invariant every j in 0..i { offsets[j] == offset_at(tracks, target, request, j) }
     invariant part == part_at(tracks, target, request, i)
 
-    step = step_outward(track, contexts[i], part, request)
-    offsets.push(step.offset)
-    part = step.next_part
+    landing = land(track, contexts[i], part, request)
+    offsets.push(landing.offset)
+    part = landing.next_part
   }
 
   offsets
@@ -70,15 +70,16 @@ fn shortest_with(shortest: OpeningSize?, opening: Opening) -> OpeningSize {
   if shortest is some(size) { min(size, opening.size()) } else { opening.size() }
 }
 
-data Step { offset: Length, next_part: Span? }
+// Where a track lands, and what it then carries outward.
+data Landing { offset: Length, next_part: Span? }
 
-fn step_outward(track: Track, context: Context?, part: Span?, request: Request) -> Step {
+fn land(track: Track, context: Context?, part: Span?, request: Request) -> Landing {
   if context is some(known) and part is some(span) {
     offset = track.offset_for(known, span, request)
-    Step { offset, next_part: track.carry(known.opening, offset, span) }
+    Landing { offset, next_part: track.carry(known.opening, offset, span) }
   } else {
     // There's nothing to show, or nowhere to show it.
-    Step { offset: track.in_range(track.offset), next_part: none }
+    Landing { offset: track.in_range(track.offset), next_part: none }
   }
 }
 
@@ -126,7 +127,7 @@ pub spec fn part_at(tracks: [Track], target: Span, request: Request, i: Int) -> 
 
   inner = tracks.get(i - 1) else return target
   part = part_at(tracks, target, request, i - 1)
-  step_outward(inner, context_at(tracks, i - 1), part, request).next_part
+  land(inner, context_at(tracks, i - 1), part, request).next_part
 }
 
 pub spec fn offset_at(tracks: [Track], target: Span, request: Request, i: Int) -> Int {
@@ -134,5 +135,5 @@ pub spec fn offset_at(tracks: [Track], target: Span, request: Request, i: Int) -
 
   track = tracks.get(i) else return 0
   part = part_at(tracks, target, request, i)
-  step_outward(track, context_at(tracks, i), part, request).offset
+  land(track, context_at(tracks, i), part, request).offset
 }

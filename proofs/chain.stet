@@ -31,16 +31,16 @@ proof fn reach_ignores_offsets(tracks: [Track], other: [Track], i: Int) {
   if i < tracks.size { reach_ignores_offsets(tracks, other, i + 1) }
 }
 
-proof fn step_settles(
+proof fn landing_settles(
   track: Track,
   moved: Track,
   context: Context?,
   part: Span?,
   request: Request,
 ) {
-  require moved == Track { ..track, offset: step_outward(track, context, part, request).offset }
+  require moved == Track { ..track, offset: land(track, context, part, request).offset }
 
-  claim step_outward(moved, context, part, request) == step_outward(track, context, part, request)
+  claim land(moved, context, part, request) == land(track, context, part, request)
 }
 
 // A second pass gives each track the same opening and the same part of the target as the first.
@@ -54,7 +54,7 @@ pub proof fn settles(tracks: [Track], scrolled: [Track], target: Span, request: 
   if i > 0 { settles(tracks, scrolled, target, request, i - 1) }
   reach_ignores_offsets(tracks, scrolled, i + 1)
   part = part_at(tracks, target, request, i)
-  step_settles(tracks[i], scrolled[i], context_at(tracks, i), part, request)
+  landing_settles(tracks[i], scrolled[i], context_at(tracks, i), part, request)
 }
 
 pub spec fn are_in_range(tracks: [Track]) -> Bool {
@@ -108,7 +108,13 @@ pub spec fn could_show(tracks: [Track], part: Span?, size: Int, i: Int) -> Bool 
     and if shortest_opening_from(tracks, i) is some(most) { size <= most } else { true }
 }
 
-proof fn step_keeps_size(track: Track, context: Context, part: Span, request: Request, size: Int) {
+proof fn landing_keeps_size(
+  track: Track,
+  context: Context,
+  part: Span,
+  request: Request,
+  size: Int,
+) {
   require shows(track.reach(context.opening), part, size)
   require size <= shortest_with(context.shortest_outer_opening, context.opening)
 
@@ -138,7 +144,7 @@ pub proof fn keeps_size(
   if i < tracks.size {
     prove opening_at(tracks, i) is some(opening) and opening.high - opening.low >= size
     if context_at(tracks, i) is some(context) and part is some(span) {
-      step_keeps_size(tracks[i], context, span, request, size)
+      landing_keeps_size(tracks[i], context, span, request, size)
     }
 
     prove part_at(tracks, target, request, i + 1) is some(next) and next.size() >= size
@@ -262,7 +268,7 @@ pub spec fn are_alike(reach: Span?, part: Span?, other: Span?) -> Bool {
 }
 
 // With start or end, a track cuts as much off a part whatever its snap points are.
-proof fn step_cuts_alike(
+proof fn landing_cuts_alike(
   track: Track,
   other: Track,
   context: Context,
@@ -332,7 +338,7 @@ pub proof fn shows_alike(
     cuts_add_up(tracks, scrolled, target, request, i)
     cuts_add_up(other, moved, target, request, i)
     if context_at(tracks, i) is some(context) and part is some(a) and other_part is some(b) {
-      step_cuts_alike(tracks[i], other[i], context, a, b, request)
+      landing_cuts_alike(tracks[i], other[i], context, a, b, request)
       if cut_off(tracks[i].content_in(context.opening, scrolled[i].offset), a) is not none {
         shows_alike(tracks, scrolled, other, moved, target, request, i + 1)
       }
