@@ -148,8 +148,8 @@ first, whichever way the page runs.
 ## Limits
 - An overscrolled area does move, even if it's held or the target is visible. It's first pulled to the
   nearer end of its range, which may be no snap point, and it stays or scrolls from there.
-- Each area goes by what it shows itself, and not by what's on the screen. A panel passes over a snap
-  point that shows less of its part, even if the area around it would show no more either way.
+- What a snap point shows is measured in its own area, and not on the screen. A panel that could show
+  all 80 of a target passes over one that shows 60, even if the area around it can only show 50.
 - An inner area doesn't give way so that an outer one can snap, move less or leave room. So other
   offsets may move less in total, a pager may be left between two pages, and `:nearest` may leave a
   field flush against the keyboard when the page is at the end of its range.
@@ -204,9 +204,10 @@ can happen. The rule that a target that's all in view moves nothing supposes tha
 overscrolled on that axis. The other rules count movement from where an area is pulled in to, and go by
 what shows there. Nothing is proved about time or memory.
 
-## What's only tested The defaults are only tested: both alignments are `:nearest`, all room is 0 and
-nothing is held. So is the demo, and so is handling a chain of 200,000 areas or a million snap points
-within a test's time limit.
+## What's only tested
+It's only tested that by default both alignments are `:nearest`, all room is 0 and nothing is held. The
+same goes for the demo, and for handling a chain of 200,000 areas or a million snap points within a
+test's time limit.
 
 The tests also check the proved rules another way, with worked examples and against a search of every
 offset in small random chains. That search checks the exact offsets of up to four areas.
