@@ -54,13 +54,14 @@ fn contexts_of(tracks: [Track]) -> List<Context?> {
     invariant contexts.size == tracks.size and reach == reach_from(tracks, i)
     invariant shortest == shortest_opening_from(tracks, i)
 
-    opening = if reach is some(outer) { track.opening_in(outer) } else { none }
-    contexts[i] = opening.map(it => {
-      Context { opening: it, shortest_outer_opening: shortest, is_innermost_reversed }
-    })
-
-    reach = opening.map(it => track.reach(it))
-    shortest = opening.map(it => shortest_with(shortest, it))
+    if reach is some(outer) and track.opening_in(outer) is some(opening) {
+      contexts[i] = Context { opening, shortest_outer_opening: shortest, is_innermost_reversed }
+      reach = track.reach(opening)
+      shortest = shortest_with(shortest, opening)
+    } else {
+      reach = none
+      shortest = none
+    }
   }
 
   contexts

@@ -220,6 +220,7 @@ fn Aim.best_offset(self) -> Length { @aligned.clamp(@roomiest.first, @roomiest.l
 // its distance from them.
 fn Track.offsets_leaving_most_room(self, fit: Fit, requested: Room) -> Offsets {
   spare = if fit.is_long { 0 } else { fit.last() - fit.first() }
+  if spare == 0 { return @offsets_showing_most(fit) }
   (start_room, end_room) = @share_room(requested, spare)
 
   // A higher offset draws the part closer to the start.
